@@ -1,0 +1,16 @@
+# Notes
+
+## Open questions
+The spec is a short brief, so these were decided without its owner.
+- **What is the traffic across a link?** Here it's the number of pairs of nodes whose path uses the link, with each pair counted once. If nodes have weights, a pair counts as the product of its two.
+- **Who is the winner?** The node with the lowest score, on a score that the caller chooses. A tie goes to the lowest node number. The tree can also be rebuilt around any node that the caller names.
+- **What does a node with no branches get?** The spec names three functions and no neutral value, so `finish` gets `none` there.
+- **Is a tree with no nodes a tree?** No. It has no root and no winner, so it's refused.
+
+## Rules that must always hold
+1. If my combining function ignores order and grouping, each node's answer is what I'd get from a separate fold rooted there.
+2. On the same terms, each side of a link is what I'd get by cutting the link and folding that part, rooted at the link's end.
+3. My functions are called a number of times that's linear in the number of nodes, even when one node has thousands of neighbors.
+4. Input with a loop or a disconnected part is refused, and every real tree is accepted.
+5. The rebuilt tree has the root that I asked for, and exactly the links that I gave.
+6. A ready-made fold gives me exact numbers, or else it fails. It never gives a wrong one.
