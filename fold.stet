@@ -1,0 +1,91 @@
+// The fold itself: one pass in toward node 0, and one back out.
+
+part of reroot
+
+pub data Folded<Answer> {
+  // For each node, the fold of the whole tree with that node as its root.
+  answers: List<Answer>,
+  // For each link (a, b), the folds of the two parts that cutting it would leave: first a's part
+  // with a as its root, and then b's with b as its root.
+  sides: List<(Answer, Answer)>,
+}
+
+// Folds the tree from every root at once.
+//
+// - `cross` carries the answer for the part behind `crossing.from` over a link, which makes it a
+//   branch of `crossing.to`.
+// - `combine` merges branches of one node. Its result mustn't depend on their order or grouping.
+// - `finish` turns a node and its combined branches into an answer. It gets none if there are no
+//   branches, as at a leaf.
+//
+// The fold stops at the first call that fails, and passes that failure on.
+pub fn Tree.fold<Answer: Owned, Branch: Owned + Copy, E>(
+  self,
+  cross: fn(Answer, Crossing) -> Branch fails E,
+  combine: fn(Branch, Branch) -> Branch fails E,
+  finish: fn(Int, Branch?) -> Answer fails E,
+) -> Folded<Answer> fails E {
+  var saved = pass_inward(@inward, cross, combine, finish)
+
+  // The outward pass meets each node's branches in the opposite order. So what it has gathered and
+  // what was saved make up every branch but the current one, and nothing has to be taken back out.
+  var gathered = List<Branch?>.filled(@node_count, none)
+  var sides = List<(Answer, Answer)?>.filled_by(@links.size, _ => none)
+  for crossing in reverse @inward {
+    Crossing { link, from: child, to: parent } = crossing
+    Saved { side, branch, earlier } = saved.pop() else panic("each link was crossed inward")
+    far_side = finish(parent, join(earlier, gathered[parent], combine))
+    gathered[child] = cross(far_side, crossing.reversed())
+    gathered[parent] = join(branch, gathered[parent], combine)
+    sides[link] = if @links[link].0 == child { (side, far_side) } else { (far_side, side) }
+  }
+
+  answers = List.filled_by(@node_count, node => finish(node, gathered[node]))
+  Folded { answers, sides: unwrap_all(sides) }
+}
+
+// What the inward pass leaves at a link for the outward one.
+data Saved<Answer, Branch> {
+  side: Answer,      // The fold of the part that's farther from node 0.
+  branch: Branch,    // That side, carried over the link.
+  earlier: Branch?,  // The branches that had reached the nearer end before this one.
+}
+
+fn pass_inward<Answer: Owned, Branch: Owned + Copy, E>(
+  inward: [Crossing],
+  cross: fn(Answer, Crossing) -> Branch fails E,
+  combine: fn(Branch, Branch) -> Branch fails E,
+  finish: fn(Int, Branch?) -> Answer fails E,
+) -> List<Saved<Answer, Branch>> fails E {
+  var gathered = List<Branch?>.filled(inward.size + 1, none), saved = List<Saved<Answer, Branch>>()
+  for crossing in inward {
+    side = finish(crossing.from, gathered[crossing.from])
+    branch = cross(side, crossing)
+    joined = join(gathered[crossing.to], branch, combine)
+    saved.push(Saved { side, branch, earlier: replace(edit gathered[crossing.to], joined) })
+  }
+
+  saved
+}
+
+// Combines two groups of branches, either of which may be empty.
+fn join<Branch: Owned + Copy, E>(
+  first: Branch?,
+  second: Branch?,
+  combine: fn(Branch, Branch) -> Branch fails E,
+) -> Branch? fails E {
+  a = first else return second
+  b = second else return first
+  combine(a, b)
+}
+
+fn Crossing.reversed(self) -> Crossing { Crossing { link: @link, from: @to, to: @from } }
+
+fn unwrap_all<T: Owned>(take items: List<T?>) -> List<T> {
+  var values = List<T>()
+  for item in take items {
+    values.push(item else panic("each link was crossed outward"))
+  }
+
+  values
+}
