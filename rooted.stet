@@ -1,0 +1,44 @@
+// Rebuilds a tree around one of its nodes.
+
+part of reroot
+
+// A tree that hangs from one node. Nodes and links keep their numbers.
+pub data Rooted {
+  root: Size,
+  nodes: List<RootedNode>,
+  // Every node, each after its parent. Go through it backward to meet children first.
+  order: List<Int>,
+}
+
+pub data RootedNode {
+  up: Crossing? = none,      // The link that leads from here to the parent. Only the root has none.
+  children: List<Int> = [],  // In order of their numbers.
+  depth: Int = 0,            // The number of links between here and the root.
+}
+
+pub fn RootedNode.parent(self) -> Size? { @up?.to }
+
+pub fn Tree.rooted_at(self, root: Int) -> Rooted {
+  require 0 <= root < @node_count
+
+  inward = peel(@links, root) else panic("a tree can be peeled down to any of its nodes")
+  var nodes = List.filled(@node_count, RootedNode {}), order: List<Int> = [root]
+  for crossing in reverse inward {
+    nodes[crossing.from].up = crossing
+    nodes[crossing.from].depth = nodes[crossing.to].depth + 1
+    order.push(crossing.from)
+  }
+
+  for node in 0..@node_count {
+    if nodes[node].parent() is some(parent) { nodes[parent].children.push(node) }
+  }
+
+  Rooted { root, nodes, order }
+}
+
+// Rebuilds the tree around the node that has the lowest score, or the first such node in a tie.
+pub fn Tree.rooted_at_lowest<Score: Ordered + Copy>(self, scores: [Score]) -> Rooted {
+  require scores.size == @node_count
+
+  @rooted_at(scores.find_min_by(score => score) else panic("a tree has at least one node"))
+}

@@ -1,0 +1,48 @@
+import reroot { Crossing, RootedNode, Tree }
+import ./shapes { Shape, SmallCount, shuffled_tree }
+
+test "a tree is rebuilt around the given node" {
+  rooted = Tree(4, [(0, 1), (3, 1), (1, 2)]).rooted_at(2)
+  expect rooted.root == 2
+  expect rooted.nodes == [
+    RootedNode { up: Crossing { link: 0, from: 0, to: 1 }, depth: 2 },
+    RootedNode { up: Crossing { link: 2, from: 1, to: 2 }, children: [0, 3], depth: 1 },
+    RootedNode { children: [1] },
+    RootedNode { up: Crossing { link: 1, from: 3, to: 1 }, depth: 2 },
+  ]
+}
+
+test "from any root, it has the same links" (shape: Shape, count: SmallCount, seed: u64) {
+  tree = shuffled_tree(shape, count, seed)
+  all_nodes = List.filled_by(count, node => node)
+  for root in all_nodes {
+    rooted = tree.rooted_at(root)
+    expect rooted.root == root and rooted.nodes.size == count
+    expect rooted.nodes[root].up is none and rooted.nodes[root].depth == 0
+    expect rooted.order.sorted() == all_nodes
+    expect rooted.nodes.filter_map(node => node.up?.link).sorted() == all_nodes[..count - 1]
+
+    for at, number in rooted.order {
+      node = rooted.nodes[number]
+      expect node.children == all_nodes.filter(other => rooted.nodes[other].parent() == number)
+      up = node.up else continue
+      expect up.from == number and rooted.order[..at].has(up.to)
+      expect tree.links[up.link] == (number, up.to) or tree.links[up.link] == (up.to, number)
+      expect node.depth == rooted.nodes[up.to].depth + 1
+    }
+  }
+}
+
+test "the lowest score wins, and a tie goes to the first node" {
+  tree = Tree(4, [(0, 1), (1, 2), (2, 3)])
+  expect tree.rooted_at_lowest([5, 4, 3, 2]) == tree.rooted_at(3)
+  expect tree.rooted_at_lowest([5, 3, 3, 4]).root == 1
+  expect tree.rooted_at_lowest([(1, 9), (2, 0), (1, 8), (3, 0)]).root == 2
+  expect tree.rooted_at_lowest([0.5, 0.75, 0.25, 0.25]).root == 2
+  expect Tree(1, []).rooted_at_lowest([7]).order == [0]
+}
+
+test "a long path needs no deep stack" {
+  rooted = Tree(100_000, List.filled_by(99_999, node => (node, node + 1))).rooted_at(99_999)
+  expect rooted.nodes[0].depth == 99_999
+}
