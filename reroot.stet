@@ -4,7 +4,7 @@ pub module
 
 import graph
 
-part fold, rooted
+part fold, rooted, measures
 
 // An unrooted tree. Its nodes are numbered from 0, and a link's number is its index in `links`.
 // Keep names, lengths and other data in your own lists, indexed by those numbers.

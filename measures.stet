@@ -1,0 +1,113 @@
+// The ready-made folds. Each takes a length for each link or a weight for each node, and counts
+// every one as 1 if they're left out.
+
+part of reroot
+
+pub type MeasureError =
+  | negative_length(Int)  // The first link whose length is below 0.
+  | negative_weight(Int)  // The first node whose weight is below 0.
+  | too_large             // An answer, or the total of the weights, doesn't fit in an Int.
+
+MeasureError is Shown {
+  fn text(self) -> Text {
+    match self {
+      :negative_length(link) => "link {link} has a negative length"
+      :negative_weight(node) => "node {node} has a negative weight"
+      :too_large => "a total doesn't fit in 64 bits"
+    }
+  }
+}
+
+// Some nodes' total weight, and their total weighted distance from one place.
+data Load { weight: Int = 0, distance: Int = 0 }
+
+// For each node, the sum of its distances to all the others, each multiplied by the other's weight.
+pub fn Tree.total_distances(self, lengths: [Int]? = none, weights: [Int]? = none) -> List<Int>
+    fails MeasureError {
+  require has_size(lengths, @links.size), has_size(weights, @node_count)
+
+  check_lengths(lengths)
+  check_weights(weights)
+  loads = @fold<Load, Load>(
+    (load, crossing) => load.moved(amount(lengths, crossing.link)),
+    (a, b) => a.plus(b),
+    (node, branches) => Load { weight: amount(weights, node) }.plus(branches else Load {}),
+  )
+
+  loads.answers.map(load => load.distance)
+}
+
+fn Load.moved(self, length: Int) -> Load {
+  Load { weight: @weight, distance: add(@distance, multiply(@weight, length)) }
+}
+
+fn Load.plus(self, other: Load) -> Load {
+  Load { weight: add(@weight, other.weight), distance: add(@distance, other.distance) }
+}
+
+pub data Farthest { node: Int, distance: Int }
+
+// For each node, the node that's farthest from it, or the first such node in a tie. A node is at a
+// distance of 0 from itself, so it's its own answer if it's alone.
+pub fn Tree.farthest_nodes(self, lengths: [Int]? = none) -> List<Farthest> fails MeasureError {
+  require has_size(lengths, @links.size)
+
+  check_lengths(lengths)
+  farthest = @fold<Farthest, Farthest>(
+    (far, crossing) => far.moved(amount(lengths, crossing.link)),
+    farther,
+    (node, branches) => {
+      itself = Farthest { node, distance: 0 }
+      if branches is some(far) { farther(itself, far) } else { itself }
+    },
+  )
+
+  farthest.answers
+}
+
+fn Farthest.moved(self, length: Int) -> Farthest {
+  Farthest { node: @node, distance: add(@distance, length) }
+}
+
+// Breaking ties by the node's number is what makes this ignore order and grouping.
+fn farther(a: Farthest, b: Farthest) -> Farthest {
+  if a.distance > b.distance or (a.distance == b.distance and a.node < b.node) { a } else { b }
+}
+
+// For each link, the number of pairs of nodes whose path uses it. A pair counts once, as the
+// product of its two weights.
+pub fn Tree.traffic(self, weights: [Int]? = none) -> List<Int> fails MeasureError {
+  require has_size(weights, @node_count)
+
+  check_weights(weights)
+  totals = @fold<Int, Int>(
+    (weight, _) => weight,
+    add,
+    (node, branches) => add(amount(weights, node), branches else 0),
+  )
+
+  totals.sides.map(((a, b)) => multiply(a, b))
+}
+
+fn has_size(amounts: [Int]?, size: Int) -> Bool {
+  if amounts is some(given) { given.size == size } else { true }
+}
+
+fn amount(amounts: [Int]?, at: Int) -> Int {
+  if amounts is some(given) { given[at] } else { 1 }
+}
+
+// A negative amount is almost always a marker such as -1 for "unknown", which would quietly skew
+// the choice of a hub. Without any, a partial total only overflows if a final one would.
+fn first_negative(amounts: [Int]?) -> Int? { (try amounts).find_where(amount => amount < 0) }
+
+fn check_lengths(lengths: [Int]?) {
+  if first_negative(lengths) is some(link) { fail MeasureError.negative_length(link) }
+}
+
+fn check_weights(weights: [Int]?) {
+  if first_negative(weights) is some(node) { fail MeasureError.negative_weight(node) }
+}
+
+fn add(a: Int, b: Int) -> Int { a.checked_add(b) else fail MeasureError.too_large }
+fn multiply(a: Int, b: Int) -> Int { a.checked_mul(b) else fail MeasureError.too_large }

@@ -1,0 +1,94 @@
+import random
+import reroot { Farthest, MeasureError, Tree }
+import ./shapes { Shape, SmallCount, shuffled_tree }
+
+// 0 - 1 - 2, with 3 also linked to 1.
+fn fork() -> Tree { Tree(4, [(0, 1), (1, 2), (3, 1)]) }
+
+test "lengths and weights that are left out are all 1" {
+  expect fork().total_distances() == [5, 3, 5, 5]
+  expect fork().total_distances([2, 3, 4]) == [13, 9, 15, 17]
+  expect fork().total_distances(weights: [10, 0, 0, 1]) == [2, 11, 22, 20]
+  expect fork().farthest_nodes().map(far => (far.node, far.distance))
+    == [(2, 2), (0, 1), (0, 2), (0, 2)]
+  expect fork().traffic() == [3, 3, 3]
+}
+
+test "a lone node has no distance to go and no traffic" {
+  tree = Tree(1, [])
+  expect tree.total_distances() == [0] and tree.traffic().is_empty()
+  expect tree.farthest_nodes() == [Farthest { node: 0, distance: 0 }]
+}
+
+test "a negative length or weight is refused" {
+  expect fork().total_distances([1, -1, -2]) fails :negative_length(1)
+  expect fork().total_distances(weights: [1, 1, 1, -1]) fails :negative_weight(3)
+  expect fork().farthest_nodes([-1, 1, 1]) fails :negative_length(0)
+  expect fork().traffic([1, 1, -1, 1]) fails :negative_weight(2)
+}
+
+test "each refusal says what's wrong" {
+  expect "{MeasureError.negative_length(3)}" == "link 3 has a negative length"
+  expect "{MeasureError.negative_weight(5)}" == "node 5 has a negative weight"
+  expect "{MeasureError.too_large}" == "a total doesn't fit in 64 bits"
+}
+
+test "the largest Int is a valid answer, and one more is refused" {
+  most = Int.max_value()
+  path = Tree(3, [(0, 1), (1, 2)])
+  expect path.farthest_nodes([most - 1, 1])[0] == Farthest { node: 2, distance: most }
+  expect path.farthest_nodes([most, 1]) fails :too_large
+  expect path.total_distances([1, most / 2])[2] == most
+  expect path.total_distances([2, most / 2]) fails :too_large
+  expect path.total_distances([most, 0], [2, 0, 0]) fails :too_large
+  expect path.traffic([7, 0, most / 7]) == [most, most]
+  expect path.traffic([7, 0, most / 7 + 1]) fails :too_large
+}
+
+test "weights whose total doesn't fit are refused" {
+  pair = Tree(2, [(0, 1)])
+  expect pair.total_distances([0], [Int.max_value(), 1]) fails :too_large
+  expect pair.traffic([Int.max_value(), 1]) fails :too_large
+}
+
+// The links on the path from one node to each of the others.
+fn paths_from(tree: Tree, start: Int) -> List<List<Int>> {
+  var paths = Map<Int, List<Int>>()
+  paths[start] = []
+  while paths.size < tree.node_count {
+    for link, (a, b) in tree.links {
+      if paths.has(a) and not paths.has(b) { paths[b] = paths[a] + [link] }
+      if paths.has(b) and not paths.has(a) { paths[a] = paths[b] + [link] }
+    }
+  }
+
+  List.filled_by(tree.node_count, node => paths[node])
+}
+
+test "each fold agrees with walking every path" (shape: Shape, count: SmallCount, seed: u64) {
+  tree = shuffled_tree(shape, count, seed)
+  var rng = random.new(seed)
+  limit = each(3, 1_000_000)  // The small one makes for many ties and zeros.
+  lengths = List.filled_by(count - 1, _ => rng.below(limit))
+  weights = List.filled_by(count, _ => rng.below(limit))
+
+  var totals = List<Int>(), farthest = List<Farthest>(), traffic = List.filled(count - 1, 0)
+  for start in 0..count {
+    var total = 0, far = Farthest { node: -1, distance: -1 }
+    for end, path in paths_from(tree, start) {
+      distance = path.sum(link => lengths[link])
+      total += distance * weights[end]
+      if distance > far.distance { far = Farthest { node: end, distance } }
+      if start < end {
+        for link in path { traffic[link] += weights[start] * weights[end] }
+      }
+    }
+
+    totals.push(total)
+    farthest.push(far)
+  }
+
+  expect tree.total_distances(lengths, weights) == totals
+  expect tree.farthest_nodes(lengths) == farthest
+  expect tree.traffic(weights) == traffic
+}
