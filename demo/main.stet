@@ -1,0 +1,57 @@
+// Chooses the village in a valley where a clinic would save people the most travel.
+import reroot { Rooted, Tree }
+
+data Village { name: Text, people: Int }
+data Road { ends: (Int, Int), km: Int }
+
+const villages: List<Village> = [
+  Village { name: "Ash", people: 900 },
+  Village { name: "Bridge", people: 300 },
+  Village { name: "Cross", people: 200 },
+  Village { name: "Dale", people: 400 },
+  Village { name: "Edge", people: 100 },
+  Village { name: "Fell", people: 50 },
+]
+
+const roads: List<Road> = [
+  Road { ends: (0, 1), km: 4 },
+  Road { ends: (1, 2), km: 6 },
+  Road { ends: (3, 1), km: 3 },
+  Road { ends: (2, 4), km: 5 },
+  Road { ends: (2, 5), km: 12 },
+]
+
+fn main() {
+  tree = Tree(villages.size, roads.map(road => road.ends))
+  lengths = roads.map(road => road.km)
+  people = villages.map(village => village.people)
+
+  totals = tree.total_distances(lengths, people)
+  for node, far in tree.farthest_nodes(lengths) {
+    longest = "{far.distance} km from {villages[far.node].name}"
+    Console.print("{villages[node].name}: {totals[node]} km for everyone, and {longest}")
+  }
+
+  rooted = tree.rooted_at_lowest(totals)
+  Console.print("\nThe clinic goes in {villages[rooted.root].name}:")
+  print_outline(rooted, rooted.root)
+
+  // A fold of our own. Each side of a road says how many people live on it.
+  counted = tree.fold<Int, Int>(
+    (count, _) => count,
+    (a, b) => a + b,
+    (node, branches) => people[node] + (branches else 0),
+  )
+
+  Console.print("")
+  for link, pairs in tree.traffic(people) {
+    (a, b) = roads[link].ends
+    (near, far) = counted.sides[link]
+    Console.print("{villages[a].name}-{villages[b].name} joins {near} to {far}: {pairs} pairs")
+  }
+}
+
+fn print_outline(rooted: Rooted, node: Int) {
+  Console.print("{"  ".repeat(rooted.nodes[node].depth + 1)}{villages[node].name}")
+  for child in rooted.nodes[node].children { print_outline(rooted, child) }
+}

@@ -1,0 +1,30 @@
+import system { FakeLog, FakeStdout }
+
+test "the clinic goes in Bridge" {
+  var stdout = FakeStdout.new()
+  code = with Console = edit stdout, Log = FakeLog.new() { main() }
+  expect code == 0
+  expect stdout.out.utf8_lossy() == """
+    Ash: 8600 km for everyone, and 22 km from Fell
+    Bridge: 8000 km for everyone, and 18 km from Fell
+    Cross: 15500 km for everyone, and 12 km from Fell
+    Dale: 11450 km for everyone, and 21 km from Fell
+    Edge: 24250 km for everyone, and 17 km from Fell
+    Fell: 37700 km for everyone, and 22 km from Ash
+
+    The clinic goes in Bridge:
+      Bridge
+        Ash
+        Cross
+          Edge
+          Fell
+        Dale
+
+    Ash-Bridge joins 900 to 1050: 945000 pairs
+    Bridge-Cross joins 1600 to 350: 560000 pairs
+    Dale-Bridge joins 400 to 1550: 620000 pairs
+    Cross-Edge joins 1850 to 100: 185000 pairs
+    Cross-Fell joins 1900 to 50: 95000 pairs
+
+    """
+}
