@@ -6,7 +6,7 @@ part of reroot
 pub data Rooted {
   root: Size,
   nodes: List<RootedNode>,
-  // Every node, each after its parent. Go through it backward to meet children first.
+  // Every node, depth first as in an outline. Go through it backward to meet children first.
   order: List<Int>,
 }
 
@@ -22,18 +22,29 @@ pub fn Tree.rooted_at(self, root: Int) -> Rooted {
   require 0 <= root < @node_count
 
   inward = peel(@links, root) else panic("a tree can be peeled down to any of its nodes")
-  var nodes = List.filled(@node_count, RootedNode {}), order: List<Int> = [root]
+  var nodes = List.filled(@node_count, RootedNode {})
   for crossing in reverse inward {
     nodes[crossing.from].up = crossing
     nodes[crossing.from].depth = nodes[crossing.to].depth + 1
-    order.push(crossing.from)
   }
 
   for node in 0..@node_count {
     if nodes[node].parent() is some(parent) { nodes[parent].children.push(node) }
   }
 
+  order = depth_first(nodes, root)
   Rooted { root, nodes, order }
+}
+
+fn depth_first(nodes: [RootedNode], root: Int) -> List<Int> {
+  var order = List<Int>(), waiting: List<Int> = [root]
+  for _ in nodes {
+    node = waiting.pop() else panic("every node hangs from the root")
+    order.push(node)
+    for child in reverse nodes[node].children { waiting.push(child) }
+  }
+
+  order
 }
 
 // Rebuilds the tree around the node that has the lowest score, or the first such node in a tie.

@@ -1,5 +1,5 @@
 // Chooses the village in a valley where a clinic would save people the most travel.
-import reroot { Rooted, Tree }
+import reroot { Tree }
 
 data Village { name: Text, people: Int }
 data Road { ends: (Int, Int), km: Int }
@@ -34,7 +34,10 @@ fn main() {
 
   rooted = tree.rooted_at_lowest(totals)
   Console.print("\nThe clinic goes in {villages[rooted.root].name}:")
-  print_outline(rooted, rooted.root)
+  for node in rooted.order {
+    indent = "  ".repeat(rooted.nodes[node].depth + 1)
+    Console.print("{indent}{villages[node].name}")
+  }
 
   // A fold of our own. Each side of a road says how many people live on it.
   counted = tree.fold<Int, Int>(
@@ -49,9 +52,4 @@ fn main() {
     (near, far) = counted.sides[link]
     Console.print("{villages[a].name}-{villages[b].name} joins {near} to {far}: {pairs} pairs")
   }
-}
-
-fn print_outline(rooted: Rooted, node: Int) {
-  Console.print("{"  ".repeat(rooted.nodes[node].depth + 1)}{villages[node].name}")
-  for child in rooted.nodes[node].children { print_outline(rooted, child) }
 }

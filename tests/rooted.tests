@@ -1,15 +1,19 @@
-import reroot { Crossing, RootedNode, Tree }
+import reroot { Crossing, Rooted, RootedNode, Tree }
 import ./shapes { Shape, SmallCount, shuffled_tree }
 
 test "a tree is rebuilt around the given node" {
   rooted = Tree(4, [(0, 1), (3, 1), (1, 2)]).rooted_at(2)
-  expect rooted.root == 2
+  expect rooted.root == 2 and rooted.order == [2, 1, 0, 3]
   expect rooted.nodes == [
     RootedNode { up: Crossing { link: 0, from: 0, to: 1 }, depth: 2 },
     RootedNode { up: Crossing { link: 2, from: 1, to: 2 }, children: [0, 3], depth: 1 },
     RootedNode { children: [1] },
     RootedNode { up: Crossing { link: 1, from: 3, to: 1 }, depth: 2 },
   ]
+}
+
+fn outline(rooted: Rooted, node: Int) -> List<Int> {
+  [node] + rooted.nodes[node].children.flat_map(child => outline(rooted, child))
 }
 
 test "from any root, it has the same links" (shape: Shape, count: SmallCount, seed: u64) {
@@ -19,7 +23,7 @@ test "from any root, it has the same links" (shape: Shape, count: SmallCount, se
     rooted = tree.rooted_at(root)
     expect rooted.root == root and rooted.nodes.size == count
     expect rooted.nodes[root].up is none and rooted.nodes[root].depth == 0
-    expect rooted.order.sorted() == all_nodes
+    expect rooted.order.sorted() == all_nodes and rooted.order == outline(rooted, root)
     expect rooted.nodes.filter_map(node => node.up?.link).sorted() == all_nodes[..count - 1]
 
     for at, number in rooted.order {
