@@ -4,7 +4,7 @@ pub module
 
 import graph
 
-part fold, rooted, measures
+part fold, rooted, measures, terms, proofs/peel
 
 // An unrooted tree. Its nodes are numbered from 0, and a link's number is its index in `links`.
 // Keep names, lengths and other data in your own lists, indexed by those numbers.
@@ -14,6 +14,8 @@ pub type Tree {
   // Every link, crossed toward node 0. A node is left only after all that lead into it.
   inward: List<Crossing>,
 }
+  claim @node_count == @links.size + 1 and @inward.size == @links.size
+  claim are_in_range(@links) and is_peeling(@links, @inward, 0)
 
 // A link, and a direction along it.
 pub data Crossing { link: Size, from: Size, to: Size }
@@ -38,6 +40,19 @@ NotATree is Shown {
 
 // Makes a tree of the nodes in `0..node_count`. Links can come in any order and either direction.
 pub fn Tree.new(node_count: Int, links: [(Int, Int)]) -> Tree fails NotATree {
+  claim if succeeds { result.node_count == node_count and result.links == links }
+  claim if succeeds {
+    every ends in links { 0 <= ends.0 < node_count and 0 <= ends.1 < node_count }
+  }
+
+  claim if succeeds {
+    every walk: List<Crossing> { not is_loop(links, walk) }
+  }
+
+  claim if succeeds {
+    every marks: List<Bool> { marks.size != node_count or not is_island(links, marks) }
+  }
+
   if node_count < 1 { fail :no_nodes }
   for link, (a, b) in links {
     if not (0 <= a < node_count and 0 <= b < node_count) { fail :no_such_node(link) }
@@ -47,6 +62,14 @@ pub fn Tree.new(node_count: Int, links: [(Int, Int)]) -> Tree fails NotATree {
   if links.size != node_count - 1 { fail find_fault(node_count, links) }
 
   inward = peel(links, 0) else fail find_fault(node_count, links)
+  prove every walk: List<Crossing> { not is_loop(links, walk) } by {
+    has_no_loop(links, inward, walk)
+  }
+
+  prove every marks: List<Bool> { marks.size != node_count or not is_island(links, marks) } by {
+    has_no_island(links, inward, marks)
+  }
+
   Tree { node_count, links, inward }
 }
 
@@ -57,15 +80,32 @@ data Remaining { count: Int = 0, xor: Int = 0 }
 // Removes one leaf after another until only the root is left, and returns the link that each leaf
 // hung by. It returns none if it runs out of leaves, as it does when there's a loop.
 fn peel(links: [(Int, Int)], root: Size) -> List<Crossing>? {
+  proved require are_in_range(links)
+  claim if result is some(steps) { steps.size == links.size and is_peeling(links, steps, root) }
+  claim terminates
+
+  spec var is_left = range_list(0, links.size).map(_ => true)
   var remaining = List.filled(links.size + 1, Remaining {}), inward = List<Crossing>()
   for link, (a, b) in links {
+    invariant remaining.size == links.size + 1 and is_tally(remaining, links, is_left, link)
+
+    proof xor_cancels(remaining[a].xor, link)
     remaining[a].change(link, 1)
     remaining[b].change(link, 1)
   }
 
   for start in 0..remaining.size {
+    invariant remaining.size == links.size + 1 and are_clear_of(links, is_left, inward)
+    invariant is_tally(remaining, links, is_left, links.size) and is_peeling(links, inward, root)
+
     var leaf = start
     while leaf != root and remaining[leaf].count == 1 {
+      invariant remaining.size == links.size + 1 and are_clear_of(links, is_left, inward)
+      invariant is_tally(remaining, links, is_left, links.size) and is_peeling(links, inward, root)
+      invariant 0 <= leaf <= links.size
+      decreases is_left.count(it => it)
+
+      proof finds_last_link(links, is_left, leaf, links.size)
       link = remaining[leaf].xor
       (a, b) = links[link]
       parent = if a == leaf { b } else { a }
@@ -73,6 +113,16 @@ fn peel(links: [(Int, Int)], root: Size) -> List<Crossing>? {
       remaining[b].change(link, -1)
       inward.push(Crossing { link, from: leaf, to: parent })
       leaf = parent
+
+      spec rest = is_left.with_item_at(link, false)
+      prove every node, tally in remaining {
+        tally.count == count_left(links, rest, node, links.size)
+          and tally.xor == xor_left(links, rest, node, links.size)
+      } by {
+        removes_link(links, is_left, link, node, links.size)
+      }
+
+      spec is_left = rest
     }
   }
 
