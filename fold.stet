@@ -25,13 +25,42 @@ pub fn Tree.fold<Answer: Owned, Branch: Owned + Copy, E>(
   combine: fn(Branch, Branch) -> Branch fails E,
   finish: fn(Int, Branch?) -> Answer fails E,
 ) -> Folded<Answer> fails E {
+  claim if succeeds {
+    result.answers.size == @node_count and result.sides.size == @links.size
+  }
+
+  // No path has as many links as this, so the separate folds cover the whole tree.
+  spec depth = 2 * @node_count
+  spec are_lawful = always_return(cross, combine, finish) and ignores_order_and_grouping(combine)
+  claim if succeeds and are_lawful {
+    every node, answer in result.answers {
+      identical(answer, separate_fold(@links, node, none, depth, cross, combine, finish))
+    }
+  }
+
+  claim if succeeds and are_lawful {
+    every link, ends in @links {
+      identical(
+        result.sides[link].0,
+        separate_fold(@links, ends.0, link, depth, cross, combine, finish),
+      )
+        and identical(
+          result.sides[link].1,
+          separate_fold(@links, ends.1, link, depth, cross, combine, finish),
+        )
+    }
+  }
+
   var saved = pass_inward(@inward, cross, combine, finish)
 
   // The outward pass meets each node's branches in the opposite order. So what it has gathered and
   // what was saved make up every branch but the current one, and nothing has to be taken back out.
   var gathered = List<Branch?>.filled(@node_count, none)
   var sides = List<(Answer, Answer)?>.filled_by(@links.size, _ => none)
-  for crossing in reverse @inward {
+  for at, crossing in reverse @inward {
+    invariant saved.size == at and gathered.size == @node_count and sides.size == @links.size
+    invariant is_partly_out(saved, gathered, sides, self, cross, combine, finish)
+
     Crossing { link, from: child, to: parent } = crossing
     Saved { side, branch, earlier } = saved.pop() else panic("each link was crossed inward")
     far_side = finish(parent, join(earlier, gathered[parent], combine))
@@ -41,7 +70,12 @@ pub fn Tree.fold<Answer: Owned, Branch: Owned + Copy, E>(
   }
 
   answers = List.filled_by(@node_count, node => finish(node, gathered[node]))
-  Folded { answers, sides: unwrap_all(sides) }
+  folded = Folded { answers, sides: unwrap_all(sides) }
+  proof if are_lawful {
+    passes_match_separate_folds(self, folded, cross, combine, finish)
+  }
+
+  folded
 }
 
 // What the inward pass leaves at a link for the outward one.
@@ -57,8 +91,15 @@ fn pass_inward<Answer: Owned, Branch: Owned + Copy, E>(
   combine: fn(Branch, Branch) -> Branch fails E,
   finish: fn(Int, Branch?) -> Answer fails E,
 ) -> List<Saved<Answer, Branch>> fails E {
+  claim if succeeds { result.size == inward.size }
+  claim if succeeds and always_return(cross, combine, finish) {
+    is_saved(result, inward, cross, combine, finish)
+  }
+
   var gathered = List<Branch?>.filled(inward.size + 1, none), saved = List<Saved<Answer, Branch>>()
-  for crossing in inward {
+  for at, crossing in inward {
+    invariant saved.size == at and is_partly_in(saved, gathered, inward, cross, combine, finish)
+
     side = finish(crossing.from, gathered[crossing.from])
     branch = cross(side, crossing)
     joined = join(gathered[crossing.to], branch, combine)
@@ -82,10 +123,39 @@ fn join<Branch: Owned + Copy, E>(
 fn Crossing.reversed(self) -> Crossing { Crossing { link: @link, from: @to, to: @from } }
 
 fn unwrap_all<T: Owned>(take items: List<T?>) -> List<T> {
+  claim result.size == (old items).size
+  claim every at, value in result { identical(some(value), (old items)[at]) }
+
   var values = List<T>()
   for item in take items {
     values.push(item else panic("each link was crossed outward"))
   }
 
   values
+}
+
+// A claim can't ask about a function parameter's calls, so they go through these.
+
+fn call_cross<Answer: Owned, Branch: Owned, E>(
+  answer: Answer,
+  crossing: Crossing,
+  cross: fn(Answer, Crossing) -> Branch fails E,
+) -> Branch fails E {
+  cross(answer, crossing)
+}
+
+fn call_combine<Branch: Owned, E>(
+  a: Branch,
+  b: Branch,
+  combine: fn(Branch, Branch) -> Branch fails E,
+) -> Branch fails E {
+  combine(a, b)
+}
+
+fn call_finish<Answer: Owned, Branch: Owned, E>(
+  node: Int,
+  branches: Branch?,
+  finish: fn(Int, Branch?) -> Answer fails E,
+) -> Answer fails E {
+  finish(node, branches)
 }

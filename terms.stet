@@ -37,3 +37,111 @@ pub proof fn loops_and_islands_exist() {
   )
   claim is_island([(0, 1), (2, 3)], [false, false, true, true])
 }
+
+// The usual recursive fold from one root, which looks at every link to find a node's branches. It
+// leaves out the link that it came by, and goes at most `depth` links deep.
+pub spec fn separate_fold<Answer: Owned, Branch: Owned + Copy>(
+  links: [(Int, Int)],
+  node: Size,
+  came_by: Int?,
+  depth: Int,
+  cross: fn(Answer, Crossing) -> Branch,
+  combine: fn(Branch, Branch) -> Branch,
+  finish: fn(Int, Branch?) -> Answer,
+) -> Answer {
+  require always_return(cross, combine, finish)
+  decreases (max(depth, 0), 1)
+
+  if depth <= 0 { return finish(node, none) }
+  branches = range_list(0, links.size)
+    .map(link => branch_over(links, link, node, came_by, depth, cross, combine, finish))
+  finish(node, combine_all(branches, combine))
+}
+
+// The branch that a link gives a node, if it's one of that node's links.
+pub spec fn branch_over<Answer: Owned, Branch: Owned + Copy>(
+  links: [(Int, Int)],
+  link: Int,
+  node: Size,
+  came_by: Int?,
+  depth: Int,
+  cross: fn(Answer, Crossing) -> Branch,
+  combine: fn(Branch, Branch) -> Branch,
+  finish: fn(Int, Branch?) -> Answer,
+) -> Branch? {
+  require always_return(cross, combine, finish), depth > 0
+  decreases (depth, 0)
+
+  (a, b) = try links.get(link)
+  if link == came_by or (a != node and b != node) { return none }
+  neighbor = if a == node { b } else { a }
+  crossing = Crossing { link: try Size.of(link), from: try Size.of(neighbor), to: node }
+  cross(
+    separate_fold(links, crossing.from, crossing.link, depth - 1, cross, combine, finish),
+    crossing,
+  )
+}
+
+// Combines the branches that are there, from first to last.
+pub spec fn combine_all<Branch: Owned + Copy>(
+  branches: [Branch?],
+  combine: fn(Branch, Branch) -> Branch,
+) -> Branch? {
+  require always_combines(combine)
+
+  if branches.size == 0 { return none }
+  combine_two(
+    combine_all(branches[..branches.size - 1], combine),
+    branches[branches.size - 1],
+    combine,
+  )
+}
+
+pub spec fn combine_two<Branch: Owned + Copy>(
+  first: Branch?,
+  second: Branch?,
+  combine: fn(Branch, Branch) -> Branch,
+) -> Branch? {
+  require always_combines(combine)
+
+  if first is some(a) and second is some(b) {
+    some(combine(a, b))
+  } else if first is none {
+    second
+  } else {
+    first
+  }
+}
+
+pub spec fn ignores_order_and_grouping<Branch: Owned + Copy>(
+  combine: fn(Branch, Branch) -> Branch,
+) -> Bool {
+  every a: Branch {
+    every b: Branch {
+      identical(combine(a, b), combine(b, a)) and every c: Branch {
+        identical(combine(combine(a, b), c), combine(a, combine(b, c)))
+      }
+    }
+  }
+}
+
+// Whether the three functions give a result for any arguments, and never panic or run forever.
+pub spec fn always_return<Answer: Owned, Branch: Owned + Copy>(
+  cross: fn(Answer, Crossing) -> Branch,
+  combine: fn(Branch, Branch) -> Branch,
+  finish: fn(Int, Branch?) -> Answer,
+) -> Bool {
+  (every answer: Answer {
+    every crossing: Crossing { call_cross(answer, crossing, cross) returns _ }
+  })
+    and always_combines(combine)
+    and every node: Int {
+      every branches: Branch? { call_finish(node, branches, finish) returns _ }
+    }
+}
+
+pub spec fn always_combines<Branch: Owned + Copy>(combine: fn(Branch, Branch) -> Branch) -> Bool {
+  every a: Branch {
+    every b: Branch { call_combine(a, b, combine) returns _ }
+  }
+}
