@@ -29,6 +29,10 @@ pub fn Tree.fold<Answer: Owned, Branch: Owned + Copy, E>(
     result.answers.size == @node_count and result.sides.size == @links.size
   }
 
+  claim if succeeds { call_cross.calls.size == 2 * @links.size }
+  claim if succeeds { call_combine.calls.size <= 3 * @links.size }
+  claim if succeeds { call_finish.calls.size == @node_count + 2 * @links.size }
+
   // No path has as many links as this, so the separate folds cover the whole tree.
   spec depth = 2 * @node_count
   spec are_lawful = always_return(cross, combine, finish) and ignores_order_and_grouping(combine)
@@ -59,17 +63,20 @@ pub fn Tree.fold<Answer: Owned, Branch: Owned + Copy, E>(
   var sides = List<(Answer, Answer)?>.filled_by(@links.size, _ => none)
   for at, crossing in reverse @inward {
     invariant saved.size == at and gathered.size == @node_count and sides.size == @links.size
+    invariant call_cross.calls.size == 2 * @links.size - at
+      and call_finish.calls.size == 2 * @links.size - at
+    invariant call_combine.calls.size <= 3 * @links.size - 2 * at
     invariant is_partly_out(saved, gathered, sides, self, cross, combine, finish)
 
     Crossing { link, from: child, to: parent } = crossing
     Saved { side, branch, earlier } = saved.pop() else panic("each link was crossed inward")
-    far_side = finish(parent, join(earlier, gathered[parent], combine))
-    gathered[child] = cross(far_side, crossing.reversed())
+    far_side = call_finish(parent, join(earlier, gathered[parent], combine), finish)
+    gathered[child] = call_cross(far_side, crossing.reversed(), cross)
     gathered[parent] = join(branch, gathered[parent], combine)
     sides[link] = if @links[link].0 == child { (side, far_side) } else { (far_side, side) }
   }
 
-  answers = List.filled_by(@node_count, node => finish(node, gathered[node]))
+  answers = List.filled_by(@node_count, node => call_finish(node, gathered[node], finish))
   folded = Folded { answers, sides: unwrap_all(sides) }
   proof if are_lawful {
     passes_match_separate_folds(self, folded, cross, combine, finish)
@@ -92,16 +99,25 @@ fn pass_inward<Answer: Owned, Branch: Owned + Copy, E>(
   finish: fn(Int, Branch?) -> Answer fails E,
 ) -> List<Saved<Answer, Branch>> fails E {
   claim if succeeds { result.size == inward.size }
+  claim if succeeds {
+    call_cross.calls.size == inward.size
+      and call_finish.calls.size == inward.size
+      and call_combine.calls.size <= inward.size
+  }
+
   claim if succeeds and always_return(cross, combine, finish) {
     is_saved(result, inward, cross, combine, finish)
   }
 
   var gathered = List<Branch?>.filled(inward.size + 1, none), saved = List<Saved<Answer, Branch>>()
   for at, crossing in inward {
+    invariant call_cross.calls.size == at
+      and call_finish.calls.size == at
+      and call_combine.calls.size <= at
     invariant saved.size == at and is_partly_in(saved, gathered, inward, cross, combine, finish)
 
-    side = finish(crossing.from, gathered[crossing.from])
-    branch = cross(side, crossing)
+    side = call_finish(crossing.from, gathered[crossing.from], finish)
+    branch = call_cross(side, crossing, cross)
     joined = join(gathered[crossing.to], branch, combine)
     saved.push(Saved { side, branch, earlier: replace(edit gathered[crossing.to], joined) })
   }
@@ -117,7 +133,7 @@ fn join<Branch: Owned + Copy, E>(
 ) -> Branch? fails E {
   a = first else return second
   b = second else return first
-  combine(a, b)
+  call_combine(a, b, combine)
 }
 
 fn Crossing.reversed(self) -> Crossing { Crossing { link: @link, from: @to, to: @from } }
