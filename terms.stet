@@ -38,6 +38,17 @@ pub proof fn loops_and_islands_exist() {
   claim is_island([(0, 1), (2, 3)], [false, false, true, true])
 }
 
+// Whether one of the tree's links leads from a node to its parent, which is one level nearer the
+// root.
+pub spec fn hangs_from_parent(links: [(Int, Int)], nodes: [RootedNode], node: Int) -> Bool {
+  nodes.get(node) is some(child)
+    and child.up is some(up)
+    and up.from == node
+    and follows_link(links, up)
+    and nodes.get(up.to) is some(parent)
+    and child.depth == parent.depth + 1
+}
+
 // The usual recursive fold from one root, which looks at every link to find a node's branches. It
 // leaves out the link that it came by, and goes at most `depth` links deep.
 pub spec fn separate_fold<Answer: Owned, Branch: Owned + Copy>(
