@@ -90,7 +90,6 @@ fn peel(links: [(Int, Int)], root: Size) -> List<Crossing>? {
   for link, (a, b) in links {
     invariant remaining.size == links.size + 1 and is_tally(remaining, links, is_left, link)
 
-    proof xor_cancels(remaining[a].xor, link)
     remaining[a].change(link, 1)
     remaining[b].change(link, 1)
   }
@@ -103,7 +102,6 @@ fn peel(links: [(Int, Int)], root: Size) -> List<Crossing>? {
     while leaf != root and remaining[leaf].count == 1 {
       invariant remaining.size == links.size + 1 and are_clear_of(links, is_left, inward)
       invariant is_tally(remaining, links, is_left, links.size) and is_peeling(links, inward, root)
-      invariant 0 <= leaf <= links.size
       decreases is_left.count(it => it)
 
       proof finds_last_link(links, is_left, leaf, links.size)

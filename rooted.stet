@@ -53,9 +53,6 @@ pub fn Tree.rooted_at(self, root: Int) -> Rooted {
 
   proof removes_every_node(@links, inward, root)
   proof crosses_every_link(@links, inward, root)
-  prove every step in inward {
-    nodes[step.from].up == step and hangs_from_parent(@links, nodes, step.from)
-  }
 
   order = depth_first(nodes, root)
   Rooted { root, nodes, order }

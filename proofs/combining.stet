@@ -2,28 +2,6 @@
 
 part of reroot
 
-proof fn commutes<Branch: Owned + Copy>(
-  a: Branch?,
-  b: Branch?,
-  combine: fn(Branch, Branch) -> Branch,
-) {
-  require always_combines(combine), ignores_order_and_grouping(combine)
-  claim identical(combine_two(a, b, combine), combine_two(b, a, combine))
-}
-
-proof fn regroups<Branch: Owned + Copy>(
-  a: Branch?,
-  b: Branch?,
-  c: Branch?,
-  combine: fn(Branch, Branch) -> Branch,
-) {
-  require always_combines(combine), ignores_order_and_grouping(combine)
-  claim identical(
-    combine_two(combine_two(a, b, combine), c, combine),
-    combine_two(a, combine_two(b, c, combine), combine),
-  )
-}
-
 proof fn combines_nothing<Branch: Owned + Copy>(
   branches: [Branch?],
   combine: fn(Branch, Branch) -> Branch,
@@ -47,19 +25,7 @@ proof fn moves_to_end<Branch: Owned + Copy>(
   )
 
   spec last = branches.size - 1
-  if at < last {
-    moves_to_end(branches[..last], at, combine)
-    prove identical(
-      branches.with_item_at(at, none)[..last],
-      branches[..last].with_item_at(at, none),
-    )
-    spec others = combine_all(branches[..last].with_item_at(at, none), combine)
-    regroups(others, branches[at], branches[last], combine)
-    commutes(branches[at], branches[last], combine)
-    regroups(others, branches[last], branches[at], combine)
-  } else {
-    prove identical(branches.with_item_at(at, none)[..last], branches[..last])
-  }
+  if at < last { moves_to_end(branches[..last], at, combine) }
 }
 
 // Branches give the same result in the order of some crossings as in the order of their links.

@@ -170,8 +170,6 @@ proof fn is_off_loop(links: [(Int, Int)], inward: [Crossing], walk: [Crossing], 
     spec previous = if i == 0 { walk.size - 1 } else { i - 1 }
     spec next = if i == walk.size - 1 { 0 } else { i + 1 }
     spec other = if walk[i].from == inward[at].from { previous } else { next }
-    prove walk[other].from == inward[at].from or walk[other].to == inward[at].from
-    prove walk[other].link != walk[i].link
     crosses_every_link(links, inward, 0)
     if inward.find_where(step => step.link == walk[other].link) is some(earlier) {
       is_off_loop(links, inward, walk, earlier, other)

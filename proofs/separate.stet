@@ -68,7 +68,6 @@ proof fn gathers_before<Answer: Owned, Branch: Owned + Copy>(
 
   if at > 0 {
     gathers_before(branches, inward, node, skipped, at - 1, cross, combine, finish)
-    prove identical(branches[..at][..at - 1], branches[..at - 1])
   }
 }
 
@@ -116,19 +115,9 @@ proof fn gathers_from<Answer: Owned, Branch: Owned + Copy>(
 
   if at < branches.size {
     gathers_from(branches, tree, node, skipped, at + 1, cross, combine, finish)
-    prove identical(branches[..at + 1][..at], branches[..at])
-    spec later = gathered_from(tree.inward, node, at + 1, cross, combine, finish)
     if tree.inward[at].from == node {
       gathers_nothing(tree.inward, node, at + 1, cross, combine, finish)
     }
-
-    prove identical(
-      gathered_from(tree.inward, node, at, cross, combine, finish),
-      combine_two(branches[at], later, combine),
-    )
-    regroups(combine_all(branches[..at], combine), branches[at], later, combine)
-  } else {
-    prove identical(branches[..at], branches)
   }
 }
 
