@@ -1,5 +1,5 @@
 // This file is only here for its proofs, and the package's users can't import it.
-import ./reroot { Crossing, Folded, Tree, always_return, ignores_order_and_grouping }
+import ./reroot { Crossing, Folded, Rooted, Tree, always_return, ignores_order_and_grouping }
 
 // A generic function is proved for the types that it's given. These two differ, and own memory.
 pub fn fold_texts(
@@ -9,6 +9,12 @@ pub fn fold_texts(
   finish: fn(Int, List<Int>?) -> Text,
 ) -> Folded<Text> {
   tree.fold(cross, combine, finish)
+}
+
+pub fn rooted_at_lowest_float(tree: Tree, scores: [F64]) -> Rooted {
+  require scores.size == tree.node_count
+
+  tree.rooted_at_lowest(scores)
 }
 
 // Real functions can meet the fold's conditions, so its claims aren't empty. These find the

@@ -70,10 +70,13 @@ fn depth_first(nodes: [RootedNode], root: Int) -> List<Int> {
 }
 
 // Rebuilds the tree around the node that has the lowest score, or the first such node in a tie.
+// A score with a NaN in it is passed over, unless they all have one.
 pub fn Tree.rooted_at_lowest<Score: Ordered + Copy>(self, scores: [Score]) -> Rooted {
   require scores.size == @node_count
   claim result.root < @node_count and every node, score in scores {
-    not (score < scores[result.root]) and (node >= result.root or scores[result.root] < score)
+    if score == score {
+      scores[result.root] < score or (scores[result.root] == score and result.root <= node)
+    }
   }
 
   @rooted_at(scores.find_min_by(score => score) else panic("a tree has at least one node"))

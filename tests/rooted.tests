@@ -46,6 +46,13 @@ test "the lowest score wins, and a tie goes to the first node" {
   expect Tree(1, []).rooted_at_lowest([7]).order == [0]
 }
 
+test "a NaN doesn't win over a number" {
+  tree = Tree(3, [(0, 1), (1, 2)])
+  nan = 0.0 / 0.0
+  expect tree.rooted_at_lowest([nan, 2.0, 1.0]).root == 2
+  expect tree.rooted_at_lowest([nan, nan, nan]).root == 0
+}
+
 test "a long path needs no deep stack" {
   rooted = Tree(100_000, List.filled_by(99_999, node => (node, node + 1))).rooted_at(99_999)
   expect rooted.nodes[0].depth == 99_999
