@@ -14,3 +14,11 @@ The spec is a short brief, so these were decided without its owner.
 4. Input with a loop or a disconnected part is refused, and every real tree is accepted.
 5. The rebuilt tree has the root that I asked for, and exactly the links that I gave.
 6. A ready-made fold gives me exact numbers, or else it fails. It never gives a wrong one.
+
+## Other rules
+- Input with several faults is refused for the first of these: no nodes, a link to a node that doesn't exist, a loop, a disconnected part.
+- A link from a node to itself is a loop, and so is a second link between the same two nodes.
+- The order in which the three functions are called isn't promised, and nor is the order in which branches are combined.
+- A node counts as being 0 away from itself, so it can be its own farthest node if it's alone or all lengths are 0.
+- A score that holds a NaN never wins, unless they all do. Then node 0 wins.
+- A rebuilt tree lists each node's children in order of their numbers.
