@@ -35,6 +35,9 @@ pub fn Tree.fold<Answer: Owned, Branch: Owned + Copy, E>(
 
   // No path has as many links as this, so the separate folds cover the whole tree.
   spec depth = 2 * @node_count
+
+  // This is false for closures that could panic, such as the demo's, so the prover notes that the
+  // next two claims are empty there. proved.stet shows that other functions meet it.
   spec are_lawful = always_return(cross, combine, finish) and ignores_order_and_grouping(combine)
   claim if succeeds and are_lawful {
     every node, answer in result.answers {
