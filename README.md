@@ -49,7 +49,7 @@ A fold has two types, written `fold<Answer, Branch>`, which are often the same.
 
 For a link `(a, b)`, `sides[link].0` is the fold of a's part with a as its root, once the link is cut, and `.1` is the same for b. If one of your functions fails, the fold stops and passes the failure on.
 
-With m links, there are 2m calls of `cross`, 3m + 1 of `finish` and at most 3m of `combine`, whatever the tree's shape. Nothing is recursive, so depth is no problem. A ready-made fold takes about 0.2 s on a million nodes.
+With m links, there are 2m calls of `cross`, 3m + 1 of `finish` and at most 3m of `combine`, whatever the tree's shape. Nothing is recursive, so depth is no problem. A ready-made fold takes 0.1 to 0.3 s on a million nodes.
 
 ## What's proved
 These hold for every call that returns.
