@@ -51,6 +51,16 @@ test "weights whose total doesn't fit are refused" {
   expect pair.traffic([Int.max_value(), 1]) fails :too_large
 }
 
+test "a total that only overflows where two branches meet is refused" {
+  most = Int.max_value()
+  vee = Tree(3, [(0, 1), (0, 2)])
+  expect vee.total_distances([most, most], [0, 1, 1]) fails :too_large
+  expect vee.total_distances([0, 0], [0, most, 1]) fails :too_large
+  expect vee.total_distances([most - 1, 1], [0, 1, 1]) == [most, most, most]
+  expect vee.traffic([0, most, 1]) fails :too_large
+  expect vee.traffic([0, most - 1, 1]) == [most - 1, most - 1]
+}
+
 // The links on the path from one node to each of the others.
 fn paths_from(tree: Tree, start: Int) -> List<List<Int>> {
   var paths = Map<Int, List<Int>>()
@@ -91,4 +101,54 @@ test "each fold agrees with walking every path" (shape: Shape, count: SmallCount
   expect tree.total_distances(lengths, weights) == totals
   expect tree.farthest_nodes(lengths) == farthest
   expect tree.traffic(weights) == traffic
+}
+
+// Numbers that are at the limit once they're added, doubled or squared.
+table Edge | value: Int {
+  zero     | 0
+  one      | 1
+  two      | 2
+  root     | 3_037_000_499
+  half     | 4_611_686_018_427_387_903
+  most     | 9_223_372_036_854_775_807
+}
+
+// The model stops counting here, so that its own products fit.
+fn capped(number: i128) -> i128 { min(number, i128(1) << 63) }
+
+fn if_all_fit(numbers: [i128]) -> List<Int>? {
+  if numbers.all(number => number <= Int.max_value()) { numbers.map(Int) } else { none }
+}
+
+fn unless_too_large(measure: fn() -> List<Int> fails MeasureError) -> List<Int>?
+    fails MeasureError {
+  measure() catch :too_large { return none }
+}
+
+test "near the limit, a fold fails exactly when a number doesn't fit" {
+  set_time_limit(120s)
+  tree = each(fork(), Tree(4, [(1, 0), (0, 2), (3, 2)]))
+  paths = List.filled_by(4, start => paths_from(tree, start))
+  lengths = each([0, 0, 0], [1, 1, 1], [2, 0, 1], [0, Edge.root.value, 1], [1, 1, Edge.half.value])
+  for code in 0..6.pow(4) {
+    weights = List.filled_by(4, node => Edge.all[code / 6.pow(node) % 6].value)
+    var totals = List.filled(4, i128(0)), traffic = List.filled(3, i128(0)), weight = i128(0)
+    for start in 0..4 {
+      weight += weights[start]
+      for end, path in paths[start] {
+        for link in path {
+          totals[start] = capped(totals[start] + i128(lengths[link]) * weights[end])
+          if start < end {
+            traffic[link] = capped(traffic[link] + i128(weights[start]) * weights[end])
+          }
+        }
+      }
+    }
+
+    is_too_heavy = weight > Int.max_value()
+    expect unless_too_large(() => tree.total_distances(lengths, weights))
+      == if is_too_heavy { none } else { if_all_fit(totals) }
+    expect unless_too_large(() => tree.traffic(weights))
+      == if is_too_heavy { none } else { if_all_fit(traffic) }
+  }
 }
