@@ -1,0 +1,28 @@
+// A caller's mistakes panic, and never get an answer.
+import reroot { MeasureError, Tree }
+import sim
+import tasks
+
+fn panics<T: Owned + Copy, E: Copy>(call: concurrent fn() -> T fails E) -> Bool fails E {
+  sim.allow_panics(1)
+  _ = tasks.isolated(f: call) catch tasks.StopReport(report) { return report.reason == :panic }
+  false
+}
+
+fn ones(size: Int) -> List<Int> { List.filled(size, 1) }
+
+test "a list panics unless it has one item for each link, or for each node" {
+  tree = each(Tree(1, []), Tree(3, [(0, 1), (1, 2)]))
+  size = each(0..=4)
+  expect panics(() => tree.total_distances(ones(size))) == (size != tree.links.size)
+  expect panics(() => tree.farthest_nodes(ones(size))) == (size != tree.links.size)
+  expect panics(() => tree.total_distances(weights: ones(size))) == (size != tree.node_count)
+  expect panics(() => tree.traffic(ones(size))) == (size != tree.node_count)
+  expect panics(() => tree.rooted_at_lowest(ones(size))) == (size != tree.node_count)
+}
+
+test "a root panics unless it's a node" {
+  root = each(Int.min_value(), -1, 0, 2, 3, Int.max_value())
+  tree = Tree(3, [(0, 1), (1, 2)])
+  expect panics(() => tree.rooted_at(root)) == not (0 <= root < 3)
+}
