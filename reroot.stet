@@ -5,7 +5,7 @@ pub module
 import graph
 
 part fold, rooted, measures, terms
-part proofs/peel, proofs/passes, proofs/combining, proofs/separate
+part proofs/peel, proofs/parts, proofs/passes, proofs/combining, proofs/separate
 
 // An unrooted tree. Its nodes are numbered from 0, and a link's number is its index in `links`.
 // Keep names, lengths and other data in your own lists, indexed by those numbers.
@@ -54,10 +54,16 @@ pub fn Tree.new(node_count: Int, links: [(Int, Int)]) -> Tree fails NotATree {
     every marks: List<Bool> { marks.size != node_count or not is_island(links, marks) }
   }
 
+  claim if fails fault { is_first_fault(node_count, links, fault) }
+  claim never panics
+  claim terminates
+
   if node_count < 1 { fail :no_nodes }
   for link, (a, b) in links {
     if not (0 <= a < node_count and 0 <= b < node_count) { fail :no_such_node(link) }
   }
+
+  proof has_one_link_fewer(links, node_count)
 
   // This comes before anything is allocated for the nodes, since their count may be absurd.
   if links.size != node_count - 1 { fail find_fault(node_count, links) }
@@ -83,6 +89,7 @@ data Remaining { count: Int = 0, xor: Int = 0 }
 fn peel(links: [(Int, Int)], root: Size) -> List<Crossing>? {
   proved require are_in_range(links)
   claim if result is some(steps) { steps.size == links.size and is_peeling(links, steps, root) }
+  claim if closes_no_loop(links, links.size) { result is not none }
   claim terminates
 
   spec var is_left = range_list(0, links.size).map(_ => true)
@@ -97,11 +104,18 @@ fn peel(links: [(Int, Int)], root: Size) -> List<Crossing>? {
   for start in 0..remaining.size {
     invariant remaining.size == links.size + 1 and are_clear_of(links, is_left, inward)
     invariant is_tally(remaining, links, is_left, links.size) and is_peeling(links, inward, root)
+    invariant inward.size + is_left.count(it => it) == links.size
+    invariant every node in 0..start { node == root or remaining[node].count != 1 }
 
     var leaf = start
     while leaf != root and remaining[leaf].count == 1 {
       invariant remaining.size == links.size + 1 and are_clear_of(links, is_left, inward)
       invariant is_tally(remaining, links, is_left, links.size) and is_peeling(links, inward, root)
+      invariant inward.size + is_left.count(it => it) == links.size and 0 <= leaf <= links.size
+      invariant every node in 0..=start {
+        node == root or node == leaf or remaining[node].count != 1
+      }
+
       decreases is_left.count(it => it)
 
       proof finds_last_link(links, is_left, leaf, links.size)
@@ -125,6 +139,7 @@ fn peel(links: [(Int, Int)], root: Size) -> List<Crossing>? {
     }
   }
 
+  proof if closes_no_loop(links, links.size) { has_a_leaf(links, is_left, root) }
   if inward.size == links.size { inward } else { none }
 }
 
@@ -135,16 +150,27 @@ fn Remaining.change(edit self, link: Int, amount: Int) {
 
 // Says what's wrong with links that are known not to make a tree.
 fn find_fault(node_count: Int, links: [(Int, Int)]) -> NotATree {
+  proved require node_count >= 1 and are_within(links, node_count)
+  proved require not (closes_no_loop(links, links.size) and reaches_all(links, node_count))
+  claim is_first_fault(node_count, links, result)
+
   // Nodes are numbered again as they're met, so that memory depends only on the links.
   var numbers = Map<Int, Int>(), parts = graph.UnionFind.new()
   numbers[0] = 0
   for link, (a, b) in links {
+    invariant numbers.get(0) == 0 and has_same_parts(links, link, numbers, parts)
+    invariant closes_no_loop(links, link)
+
     first = numbers.get_or_insert(a, numbers.size)
     second = numbers.get_or_insert(b, numbers.size)
+    prove has_same_parts(links, link, numbers, parts)
     if not parts.union(first, second) { return :has_loop(link) }
   }
 
+  proof stays_in_range(links, links.size, node_count, 0)
   for node in 1..node_count {
+    invariant has_same_parts(links, links.size, numbers, parts) and reaches_all(links, node)
+
     number = numbers.get(node) else return :disconnected(node)
     if parts.find(number) != parts.find(0) { return :disconnected(node) }
   }

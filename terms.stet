@@ -38,6 +38,53 @@ pub proof fn loops_and_islands_exist() {
   claim is_island([(0, 1), (2, 3)], [false, false, true, true])
 }
 
+pub spec fn are_within(links: [(Int, Int)], node_count: Int) -> Bool {
+  every ends in links { 0 <= ends.0 < node_count and 0 <= ends.1 < node_count }
+}
+
+// The lowest node that the first `size` links connect a node to, if link `cut` is left out.
+pub spec fn part_of(links: [(Int, Int)], size: Int, cut: Int?, node: Int) -> Int {
+  decreases size
+
+  if size <= 0 { return node }
+  own = part_of(links, size - 1, cut, node)
+  (a, b) = links.get(size - 1) else return own
+  (first, second) = (part_of(links, size - 1, cut, a), part_of(links, size - 1, cut, b))
+  if size - 1 != cut and (own == first or own == second) { min(first, second) } else { own }
+}
+
+// Whether the earlier links already connect a link's ends.
+pub spec fn closes_loop(links: [(Int, Int)], link: Int) -> Bool {
+  links.get(link) is some((a, b)) and part_of(links, link, none, a) == part_of(links, link, none, b)
+}
+
+pub spec fn closes_no_loop(links: [(Int, Int)], size: Int) -> Bool {
+  every link in 0..size { not closes_loop(links, link) }
+}
+
+// Whether the links connect each of the first `node_count` nodes to node 0.
+pub spec fn reaches_all(links: [(Int, Int)], node_count: Int) -> Bool {
+  every node in 0..node_count { part_of(links, links.size, none, node) == 0 }
+}
+
+// Whether the input has this fault, and none that comes before it.
+pub spec fn is_first_fault(node_count: Int, links: [(Int, Int)], fault: NotATree) -> Bool {
+  are_nodes_right = node_count >= 1 and are_within(links, node_count)
+  match fault {
+    :no_nodes => node_count < 1
+    :no_such_node(link) => node_count >= 1
+      and 0 <= link < links.size
+      and are_within(links[..link], node_count)
+      and not are_within([links[link]], node_count)
+    :has_loop(link) => are_nodes_right and closes_no_loop(links, link) and closes_loop(links, link)
+    :disconnected(node) => are_nodes_right
+      and closes_no_loop(links, links.size)
+      and 0 <= node < node_count
+      and reaches_all(links, node)
+      and part_of(links, links.size, none, node) != 0
+  }
+}
+
 // Whether one of the tree's links leads from a node to its parent, which is one level nearer the
 // root.
 pub spec fn hangs_from_parent(links: [(Int, Int)], nodes: [RootedNode], node: Int) -> Bool {
