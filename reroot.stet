@@ -5,7 +5,7 @@ pub module
 import graph
 
 part fold, rooted, measures, terms
-part proofs/peel, proofs/parts, proofs/passes, proofs/combining, proofs/separate
+part proofs/peel, proofs/parts, proofs/paths, proofs/passes, proofs/combining, proofs/separate
 
 // An unrooted tree. Its nodes are numbered from 0, and a link's number is its index in `links`.
 // Keep names, lengths and other data in your own lists, indexed by those numbers.
@@ -42,18 +42,7 @@ NotATree is Shown {
 // Makes a tree of the nodes in `0..node_count`. Links can come in any order and either direction.
 pub fn Tree.new(node_count: Int, links: [(Int, Int)]) -> Tree fails NotATree {
   claim if succeeds { result.node_count == node_count and result.links == links }
-  claim if succeeds {
-    every ends in links { 0 <= ends.0 < node_count and 0 <= ends.1 < node_count }
-  }
-
-  claim if succeeds {
-    every walk: List<Crossing> { not is_loop(links, walk) }
-  }
-
-  claim if succeeds {
-    every marks: List<Bool> { marks.size != node_count or not is_island(links, marks) }
-  }
-
+  claim succeeds == is_tree(node_count, links)
   claim if fails fault { is_first_fault(node_count, links, fault) }
   claim never panics
   claim terminates
@@ -63,20 +52,14 @@ pub fn Tree.new(node_count: Int, links: [(Int, Int)]) -> Tree fails NotATree {
     if not (0 <= a < node_count and 0 <= b < node_count) { fail :no_such_node(link) }
   }
 
+  proof if is_tree(node_count, links) { real_tree_has_no_fault(links, node_count) }
   proof has_one_link_fewer(links, node_count)
 
   // This comes before anything is allocated for the nodes, since their count may be absurd.
   if links.size != node_count - 1 { fail find_fault(node_count, links) }
 
   inward = peel(links, 0) else fail find_fault(node_count, links)
-  prove every walk: List<Crossing> { not is_loop(links, walk) } by {
-    has_no_loop(links, inward, walk)
-  }
-
-  prove every marks: List<Bool> { marks.size != node_count or not is_island(links, marks) } by {
-    has_no_island(links, inward, marks)
-  }
-
+  proof peeled_is_tree(links, inward)
   Tree { node_count, links, inward }
 }
 

@@ -8,6 +8,16 @@ pub spec fn follows_link(links: [(Int, Int)], crossing: Crossing) -> Bool {
   link < links.size and (links[link] == (from, to) or links[link] == (to, from))
 }
 
+// Whether a walk leads from one node to another, without using any link twice.
+pub spec fn is_path(links: [(Int, Int)], walk: [Crossing], from: Int, to: Int) -> Bool {
+  if walk.size == 0 { return from == to }
+  walk[0].from == from
+    and walk[walk.size - 1].to == to
+    and (every i in 1..walk.size { walk[i - 1].to == walk[i].from })
+    and (every step in walk { follows_link(links, step) })
+    and walk.all_distinct(step => step.link)
+}
+
 // Whether a walk comes back to where it began, without using any link twice.
 pub spec fn is_loop(links: [(Int, Int)], walk: [Crossing]) -> Bool {
   walk.size > 0
@@ -22,6 +32,19 @@ pub spec fn is_island(links: [(Int, Int)], is_marked: [Bool]) -> Bool {
   is_marked.has(true)
     and not is_marked[0]
     and every ends in links { is_marked.get(ends.0) == is_marked.get(ends.1) }
+}
+
+// A mark for each node. Unlike a plain list, it can cover more nodes than would fit in memory.
+pub spec data Marks { is_marked: List<Bool> }
+
+// Whether there's at least one node, no loop and no disconnected part.
+pub spec fn is_tree(node_count: Int, links: [(Int, Int)]) -> Bool {
+  node_count >= 1
+    and are_within(links, node_count)
+    and (every walk: List<Crossing> { not is_loop(links, walk) })
+    and every marks: Marks {
+      marks.is_marked.size != node_count or not is_island(links, marks.is_marked)
+    }
 }
 
 // A slip in either definition could make it match nothing, and then ruling it out would be no use.

@@ -32,12 +32,14 @@ spec fn names_part(links: [(Int, Int)], size: Int, node: Int) -> Int {
   Int(part_of(links, size, none, node) == node)
 }
 
-// Each link that doesn't close a loop leaves one part fewer.
+// Each link leaves one part fewer, unless it closes a loop.
 proof fn counts_parts(links: [(Int, Int)], size: Int, node_count: Int) {
   require 0 <= size <= links.size, node_count >= 0, are_within(links, node_count)
-  require closes_no_loop(links, size)
   decreases size
-  claim range_list(0, node_count).sum(node => names_part(links, size, node)) == node_count - size
+
+  spec count = range_list(0, node_count).sum(node => names_part(links, size, node))
+  claim count >= node_count - size
+  claim if closes_no_loop(links, size) { count == node_count - size }
 
   spec nodes = range_list(0, node_count)
   if size == 0 {

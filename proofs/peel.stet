@@ -188,3 +188,18 @@ proof fn has_no_loop(links: [(Int, Int)], inward: [Crossing], walk: [Crossing]) 
     }
   }
 }
+
+proof fn peeled_is_tree(links: [(Int, Int)], inward: [Crossing]) {
+  require are_in_range(links), is_peeling(links, inward, 0), inward.size == links.size
+  claim is_tree(links.size + 1, links)
+
+  prove every walk: List<Crossing> { not is_loop(links, walk) } by {
+    has_no_loop(links, inward, walk)
+  }
+
+  prove every marks: Marks {
+    marks.is_marked.size != links.size + 1 or not is_island(links, marks.is_marked)
+  } by {
+    has_no_island(links, inward, marks.is_marked)
+  }
+}
