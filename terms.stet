@@ -119,6 +119,20 @@ pub spec fn hangs_from_parent(links: [(Int, Int)], nodes: [RootedNode], node: In
     and child.depth == parent.depth + 1
 }
 
+// Which of the first `size` nodes hang from a parent, in order of their numbers.
+pub spec fn children_of(nodes: [RootedNode], parent: Int, size: Int) -> [Int] {
+  range_list(0, size).filter(node => nodes.get(node)?.up?.to == parent)
+}
+
+// Each of some nodes, followed by the outline of its children, down to so many levels.
+pub spec fn outline_of(nodes: [RootedNode], tops: [Int], levels: Int) -> [Int] {
+  decreases (max(levels, 0), tops.size)
+
+  if levels <= 0 or tops.size == 0 { return [] }
+  first = nodes.get(tops[0]) else return []
+  [tops[0]] + outline_of(nodes, first.children, levels - 1) + outline_of(nodes, tops[1..], levels)
+}
+
 // The usual recursive fold from one root, which looks at every link to find a node's branches. It
 // leaves out the link that it came by, and goes at most `depth` links deep.
 pub spec fn separate_fold<Answer: Owned, Branch: Owned + Copy>(

@@ -114,3 +114,11 @@ proof fn real_tree_has_no_fault(links: [(Int, Int)], node_count: Int) {
     finds_loop(links, link, none, link)
   }
 }
+
+proof fn has_no_fault(tree: Tree) {
+  claim is_tree(tree.node_count, tree.links)
+  claim closes_no_loop(tree.links, tree.links.size) and reaches_all(tree.links, tree.node_count)
+
+  peeled_is_tree(tree.links, tree.inward)
+  real_tree_has_no_fault(tree.links, tree.node_count)
+}
