@@ -5,7 +5,7 @@ pub module
 import graph
 
 part fold, rooted, measures, terms
-part proofs/peel, proofs/parts, proofs/paths, proofs/outline
+part proofs/peel, proofs/parts, proofs/paths, proofs/cuts, proofs/outline
 part proofs/passes, proofs/combining, proofs/separate
 
 // An unrooted tree. Its nodes are numbered from 0, and a link's number is its index in `links`.

@@ -90,6 +90,36 @@ pub spec fn reaches_all(links: [(Int, Int)], node_count: Int) -> Bool {
   every node in 0..node_count { part_of(links, links.size, none, node) == 0 }
 }
 
+// Whether a node is still connected to a link's first end once that link is cut.
+pub spec fn is_on_first_side(links: [(Int, Int)], link: Int, node: Int) -> Bool {
+  links.get(link) is some((first, _))
+    and part_of(links, links.size, link, node) == part_of(links, links.size, link, first)
+}
+
+// Whether two nodes are on different sides of a link.
+pub spec fn separates(links: [(Int, Int)], link: Int, a: Int, b: Int) -> Bool {
+  is_on_first_side(links, link, a) != is_on_first_side(links, link, b)
+}
+
+// Any two nodes of a tree have a path between them, which uses just the links that separate them.
+pub proof fn paths_use_separating_links(tree: Tree, a: Int, b: Int) {
+  require 0 <= a < tree.node_count, 0 <= b < tree.node_count
+  claim any path: List<Crossing> { is_path(tree.links, path, a, b) }
+  claim every path: List<Crossing> {
+    every link in 0..tree.links.size {
+      if is_path(tree.links, path, a, b) {
+        separates(tree.links, link, a, b) == any step in path { step.link == link }
+      }
+    }
+  } by {
+    separates_along(tree, path, a, b, link)
+  }
+
+  has_no_fault(tree)
+  spec found = path_between(tree.links, tree.links.size, none, a, b)
+  pigeonhole_in_range(found, step => step.link, 0, tree.links.size)
+}
+
 // Whether the input has this fault, and none that comes before it.
 pub spec fn is_first_fault(node_count: Int, links: [(Int, Int)], fault: NotATree) -> Bool {
   are_nodes_right = node_count >= 1 and are_within(links, node_count)
