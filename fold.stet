@@ -29,6 +29,7 @@ pub fn Tree.fold<Answer: Owned, Branch: Owned + Copy, E>(
     result.answers.size == @node_count and result.sides.size == @links.size
   }
 
+  claim if succeeds { is_fold_of(self, result, cross, combine, finish) }
   claim if succeeds { call_cross.calls.size == 2 * @links.size }
   claim if succeeds { call_combine.calls.size <= 3 * @links.size }
   claim if succeeds { call_finish.calls.size == @node_count + 2 * @links.size }
@@ -64,23 +65,39 @@ pub fn Tree.fold<Answer: Owned, Branch: Owned + Copy, E>(
   // what was saved make up every branch but the current one, and nothing has to be taken back out.
   var gathered = List<Branch?>.filled(@node_count, none)
   var sides = List<(Answer, Answer)?>.filled_by(@links.size, _ => none)
+  spec var pass = Outward<Answer, Branch> { saved, returned: [], gathered: [gathered] }
   for at, crossing in reverse @inward {
     invariant saved.size == at and gathered.size == @node_count and sides.size == @links.size
     invariant call_cross.calls.size == 2 * @links.size - at
       and call_finish.calls.size == 2 * @links.size - at
     invariant call_combine.calls.size <= 3 * @links.size - 2 * at
     invariant is_partly_out(saved, gathered, sides, self, cross, combine, finish)
+    invariant went_out(@inward, pass, cross, combine, finish)
+      and pass.returned.size == @links.size - at
+    invariant identical(saved, pass.saved[..at])
+      and identical(gathered, pass.gathered[@links.size - at])
+    invariant every done in at..@inward.size {
+      identical(sides[@inward[done].link], some(sides_at(self, pass, done)))
+    }
 
     Crossing { link, from: child, to: parent } = crossing
     Saved { side, branch, earlier } = saved.pop() else panic("each link was crossed inward")
-    far_side = call_finish(parent, join(earlier, gathered[parent], combine), finish)
+    others = join(earlier, gathered[parent], combine)
+    far_side = call_finish(parent, others, finish)
     gathered[child] = call_cross(far_side, crossing.reversed(), cross)
     gathered[parent] = join(branch, gathered[parent], combine)
+    spec pass = Outward {
+      saved: pass.saved,
+      returned: pass.returned + [Returned { others, side: far_side }],
+      gathered: pass.gathered + [gathered],
+    }
+
     sides[link] = if @links[link].0 == child { (side, far_side) } else { (far_side, side) }
   }
 
   answers = List.filled_by(@node_count, node => call_finish(node, gathered[node], finish))
   folded = Folded { answers, sides: unwrap_all(sides) }
+  prove ended_with(self, folded, pass, cross, combine, finish)
   proof if are_lawful {
     passes_match_separate_folds(self, folded, cross, combine, finish)
   }
@@ -108,21 +125,29 @@ fn pass_inward<Answer: Owned, Branch: Owned + Copy, E>(
       and call_combine.calls.size <= inward.size
   }
 
+  claim if succeeds {
+    any pass: Inward<Branch> { went_in(inward, result, pass, cross, combine, finish) }
+  }
+
   claim if succeeds and always_return(cross, combine, finish) {
     is_saved(result, inward, cross, combine, finish)
   }
 
   var gathered = List<Branch?>.filled(inward.size + 1, none), saved = List<Saved<Answer, Branch>>()
+  spec var pass = Inward<Branch> { gathered: [gathered] }
   for at, crossing in inward {
     invariant call_cross.calls.size == at
       and call_finish.calls.size == at
       and call_combine.calls.size <= at
     invariant saved.size == at and is_partly_in(saved, gathered, inward, cross, combine, finish)
+    invariant went_in(inward, saved, pass, cross, combine, finish)
+      and identical(gathered, pass.gathered[at])
 
     side = call_finish(crossing.from, gathered[crossing.from], finish)
     branch = call_cross(side, crossing, cross)
     joined = join(gathered[crossing.to], branch, combine)
     saved.push(Saved { side, branch, earlier: replace(edit gathered[crossing.to], joined) })
+    spec pass = Inward { gathered: pass.gathered + [gathered] }
   }
 
   saved

@@ -6,7 +6,7 @@ import graph
 
 part fold, rooted, measures, terms
 part proofs/peel, proofs/parts, proofs/paths, proofs/cuts, proofs/outline
-part proofs/passes, proofs/combining, proofs/separate
+part proofs/calls, proofs/passes, proofs/combining, proofs/separate
 
 // An unrooted tree. Its nodes are numbered from 0, and a link's number is its index in `links`.
 // Keep names, lengths and other data in your own lists, indexed by those numbers.

@@ -163,6 +163,52 @@ pub spec fn outline_of(nodes: [RootedNode], tops: [Int], levels: Int) -> [Int] {
   [tops[0]] + outline_of(nodes, first.children, levels - 1) + outline_of(nodes, tops[1..], levels)
 }
 
+// Whether a call of `cross` returns this branch, and doesn't fail, panic or run forever. The next
+// two say the same of the other functions.
+pub spec fn crosses<Answer: Owned, Branch: Owned, E>(
+  answer: Answer,
+  crossing: Crossing,
+  branch: Branch,
+  cross: fn(Answer, Crossing) -> Branch fails E,
+) -> Bool {
+  call_cross(answer, crossing, cross) returns _
+    and call_cross(answer, crossing, cross) returns value
+    and identical(value, branch)
+}
+
+pub spec fn combines<Branch: Owned, E>(
+  a: Branch,
+  b: Branch,
+  both: Branch,
+  combine: fn(Branch, Branch) -> Branch fails E,
+) -> Bool {
+  call_combine(a, b, combine) returns _
+    and call_combine(a, b, combine) returns value
+    and identical(value, both)
+}
+
+pub spec fn finishes<Answer: Owned, Branch: Owned, E>(
+  node: Int,
+  branches: Branch?,
+  answer: Answer,
+  finish: fn(Int, Branch?) -> Answer fails E,
+) -> Bool {
+  call_finish(node, branches, finish) returns _
+    and call_finish(node, branches, finish) returns value
+    and identical(value, answer)
+}
+
+// Whether the two passes come to this result with these functions.
+pub spec fn is_fold_of<Answer: Owned, Branch: Owned + Copy, E>(
+  tree: Tree,
+  folded: Folded<Answer>,
+  cross: fn(Answer, Crossing) -> Branch fails E,
+  combine: fn(Branch, Branch) -> Branch fails E,
+  finish: fn(Int, Branch?) -> Answer fails E,
+) -> Bool {
+  any pass: Outward<Answer, Branch> { ended_with(tree, folded, pass, cross, combine, finish) }
+}
+
 // The usual recursive fold from one root, which looks at every link to find a node's branches. It
 // leaves out the link that it came by, and goes at most `depth` links deep.
 pub spec fn separate_fold<Answer: Owned, Branch: Owned + Copy>(
