@@ -96,6 +96,7 @@ pub fn Tree.fold<Answer: Owned, Branch: Owned + Copy, E>(
   }
 
   answers = List.filled_by(@node_count, node => call_finish(node, gathered[node], finish))
+  proof crosses_every_link(@links, @inward, 0)
   folded = Folded { answers, sides: unwrap_all(sides) }
   prove ended_with(self, folded, pass, cross, combine, finish)
   proof if are_lawful {
@@ -167,6 +168,7 @@ fn join<Branch: Owned + Copy, E>(
 fn Crossing.reversed(self) -> Crossing { Crossing { link: @link, from: @to, to: @from } }
 
 fn unwrap_all<T: Owned>(take items: List<T?>) -> List<T> {
+  proved require every item in items { item is not none }
   claim result.size == (old items).size
   claim every at, value in result { identical(some(value), (old items)[at]) }
 

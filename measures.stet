@@ -78,15 +78,24 @@ fn farther(a: Farthest, b: Farthest) -> Farthest {
 // product of its two weights.
 pub fn Tree.traffic(self, weights: [Int]? = none) -> List<Int> fails MeasureError {
   require has_size(weights, @node_count)
+  claim if succeeds {
+    result.size == @links.size and every link, pairs in result {
+      pairs == traffic_across(@links, weights, link, @node_count)
+    }
+  }
+
+  claim never panics
 
   check_weights(weights)
-  totals = @fold<Int, Int>(
-    (weight, _) => weight,
-    add,
-    (node, branches) => add(amount(weights, node), branches else 0),
-  )
-
+  totals = @fold<Int, Int>(unchanged, add, (node, branches) => with_weight(weights, node, branches))
+  proof traffic_is_right(self, weights, totals)
   totals.sides.map(((a, b)) => multiply(a, b))
+}
+
+fn unchanged(weight: Int, _crossing: Crossing) -> Int { weight }
+
+fn with_weight(weights: [Int]?, node: Int, branches: Int?) -> Int {
+  add(amount(weights, node), branches else 0)
 }
 
 fn has_size(amounts: [Int]?, size: Int) -> Bool {

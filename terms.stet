@@ -37,6 +37,8 @@ pub spec fn is_island(links: [(Int, Int)], is_marked: [Bool]) -> Bool {
 // A mark for each node. Unlike a plain list, it can cover more nodes than would fit in memory.
 pub spec data Marks { is_marked: List<Bool> }
 
+pub spec fn Marks.has(self, node: Int) -> Bool { @is_marked.get(node) == true }
+
 // Whether there's at least one node, no loop and no disconnected part.
 pub spec fn is_tree(node_count: Int, links: [(Int, Int)]) -> Bool {
   node_count >= 1
@@ -101,6 +103,17 @@ pub spec fn separates(links: [(Int, Int)], link: Int, a: Int, b: Int) -> Bool {
   is_on_first_side(links, link, a) != is_on_first_side(links, link, b)
 }
 
+pub spec fn nodes_where(tree: Tree, is_wanted: fn(Int) -> Bool) -> Marks {
+  Marks { is_marked: range_list(0, tree.node_count).map(is_wanted) }
+}
+
+pub spec fn all_nodes(tree: Tree) -> Marks { nodes_where(tree, _ => true) }
+
+// The nodes that are on the same side of a link as this one.
+pub spec fn side_of(tree: Tree, link: Int, node: Int) -> Marks {
+  nodes_where(tree, other => not separates(tree.links, link, node, other))
+}
+
 // Any two nodes of a tree have a path between them, which uses just the links that separate them.
 pub proof fn paths_use_separating_links(tree: Tree, a: Int, b: Int) {
   require 0 <= a < tree.node_count, 0 <= b < tree.node_count
@@ -161,6 +174,26 @@ pub spec fn outline_of(nodes: [RootedNode], tops: [Int], levels: Int) -> [Int] {
   if levels <= 0 or tops.size == 0 { return [] }
   first = nodes.get(tops[0]) else return []
   [tops[0]] + outline_of(nodes, first.children, levels - 1) + outline_of(nodes, tops[1..], levels)
+}
+
+// A link's length or a node's weight.
+pub spec fn amount_at(amounts: [Int]?, at: Int) -> Int {
+  if amounts is some(given) { given.get(at) else 0 } else { 1 }
+}
+
+// What a pair of nodes adds to a link's traffic.
+pub spec fn pair_traffic(links: [(Int, Int)], weights: [Int]?, link: Int, a: Int, b: Int) -> Int {
+  if separates(links, link, a, b) { amount_at(weights, a) * amount_at(weights, b) } else { 0 }
+}
+
+pub spec fn traffic_across(
+  links: [(Int, Int)],
+  weights: [Int]?,
+  link: Int,
+  node_count: Int,
+) -> Int {
+  range_list(0, node_count)
+    .sum(b => range_list(0, b).sum(a => pair_traffic(links, weights, link, a, b)))
 }
 
 // Whether a call of `cross` returns this branch, and doesn't fail, panic or run forever. The next

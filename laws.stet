@@ -1,0 +1,129 @@
+// What a fold's results are. Cite these lemmas to prove something about a fold of your own.
+
+part of reroot
+
+// Each node is counted exactly once. Say what a right answer is for some set of nodes, seen from
+// one node, and likewise a right branch. If each of the three functions keeps them right whenever
+// it returns, then each answer is right for the whole tree, and each side for its own nodes.
+pub proof fn counts_each_node_once<Answer: Owned, Branch: Owned + Copy, E>(
+  tree: Tree,
+  folded: Folded<Answer>,
+  cross: fn(Answer, Crossing) -> Branch fails E,
+  combine: fn(Branch, Branch) -> Branch fails E,
+  finish: fn(Int, Branch?) -> Answer fails E,
+  is_answer: fn(Int, Marks, Answer) -> Bool,
+  is_branch: fn(Int, Marks, Branch) -> Bool,
+) {
+  require is_fold_of(tree, folded, cross, combine, finish)
+  require keep_right(tree, cross, combine, finish, is_answer, is_branch)
+  claim are_right(tree, folded, is_answer)
+
+  prove every pass: Outward<Answer, Branch> {
+    if ended_with(tree, folded, pass, cross, combine, finish) { are_right(tree, folded, is_answer) }
+  } by {
+    ends_right(tree, folded, pass, cross, combine, finish, is_answer, is_branch)
+  }
+}
+
+pub spec fn are_right<Answer: Owned>(
+  tree: Tree,
+  folded: Folded<Answer>,
+  is_answer: fn(Int, Marks, Answer) -> Bool,
+) -> Bool {
+  folded.answers.size == tree.node_count
+    and folded.sides.size == tree.links.size
+    and (every node, answer in folded.answers { is_answer(node, all_nodes(tree), answer) })
+    and every link, (a, b) in tree.links {
+      is_answer(a, side_of(tree, link, a), folded.sides[link].0)
+        and is_answer(b, side_of(tree, link, b), folded.sides[link].1)
+    }
+}
+
+pub spec fn keep_right<Answer: Owned, Branch: Owned + Copy, E>(
+  tree: Tree,
+  cross: fn(Answer, Crossing) -> Branch fails E,
+  combine: fn(Branch, Branch) -> Branch fails E,
+  finish: fn(Int, Branch?) -> Answer fails E,
+  is_answer: fn(Int, Marks, Answer) -> Bool,
+  is_branch: fn(Int, Marks, Branch) -> Bool,
+) -> Bool {
+  (every call: CrossCall<Answer>, branch: Branch {
+    if call.is_fair(tree, is_answer) and crosses(call.answer, call.crossing, branch, cross) {
+      is_branch(call.crossing.to, call.nodes, branch)
+    }
+  })
+    and (every call: CombineCall<Branch>, both: Branch {
+      if call.is_fair(tree, is_branch) and combines(call.a, call.b, both, combine) {
+        is_branch(call.node, call.nodes, both)
+      }
+    })
+    and every call: FinishCall<Branch>, answer: Answer {
+      if call.is_fair(tree, is_branch) and finishes(call.node, call.branches, answer, finish) {
+        is_answer(call.node, call.nodes, answer)
+      }
+    }
+}
+
+// The arguments of a call, and the nodes that its result will stand for. A fold only makes calls
+// that are fair.
+
+pub spec data CrossCall<Answer> { answer: Answer, crossing: Crossing, nodes: Marks }
+
+// The answer is right for all that's behind the crossing.
+pub spec fn CrossCall.is_fair(self, tree: Tree, is_answer: fn(Int, Marks, Answer) -> Bool) -> Bool {
+  follows_link(tree.links, @crossing)
+    and @nodes == side_of(tree, @crossing.link, @crossing.from)
+    and is_answer(@crossing.from, @nodes, @answer)
+}
+
+pub spec data CombineCall<Branch> {
+  node: Int,
+  a: Branch,
+  b: Branch,
+  a_nodes: Marks,
+  b_nodes: Marks,
+  nodes: Marks,
+}
+
+// The two branches are right for different nodes.
+pub spec fn CombineCall.is_fair(
+  self,
+  tree: Tree,
+  is_branch: fn(Int, Marks, Branch) -> Bool,
+) -> Bool {
+  0 <= @node < tree.node_count
+    and (every other in 0..tree.node_count {
+      Int(@nodes.has(other)) == Int(@a_nodes.has(other)) + Int(@b_nodes.has(other))
+    })
+    and is_branch(@node, @a_nodes, @a)
+    and is_branch(@node, @b_nodes, @b)
+}
+
+pub spec data FinishCall<Branch> { node: Int, branches: Branch?, others: Marks, nodes: Marks }
+
+// The branches are right for some other nodes, if there are any.
+pub spec fn FinishCall.is_fair(
+  self,
+  tree: Tree,
+  is_branch: fn(Int, Marks, Branch) -> Bool,
+) -> Bool {
+  0 <= @node < tree.node_count
+    and (every other in 0..tree.node_count {
+      Int(@nodes.has(other)) == Int(@others.has(other)) + Int(other == @node)
+    })
+    and are_branches_for(tree, @node, @others, @branches, is_branch)
+}
+
+pub spec fn are_branches_for<Branch>(
+  tree: Tree,
+  node: Int,
+  nodes: Marks,
+  branches: Branch?,
+  is_branch: fn(Int, Marks, Branch) -> Bool,
+) -> Bool {
+  if branches is some(branch) {
+    is_branch(node, nodes, branch)
+  } else {
+    every other in 0..tree.node_count { not nodes.has(other) }
+  }
+}
