@@ -25,16 +25,27 @@ data Load { weight: Int = 0, distance: Int = 0 }
 pub fn Tree.total_distances(self, lengths: [Int]? = none, weights: [Int]? = none) -> List<Int>
     fails MeasureError {
   require has_size(lengths, @links.size), has_size(weights, @node_count)
+  claim if succeeds {
+    result.size == @node_count
+      and every node, total in result { total == total_distance(self, lengths, weights, node) }
+  }
+
+  claim never panics
 
   check_lengths(lengths)
   check_weights(weights)
   loads = @fold<Load, Load>(
     (load, crossing) => load.moved(amount(lengths, crossing.link)),
     (a, b) => a.plus(b),
-    (node, branches) => Load { weight: amount(weights, node) }.plus(branches else Load {}),
+    (node, branches) => load_at(weights, node, branches),
   )
 
+  proof totals_are_right(self, lengths, weights, loads)
   loads.answers.map(load => load.distance)
+}
+
+fn load_at(weights: [Int]?, node: Int, branches: Load?) -> Load {
+  Load { weight: amount(weights, node) }.plus(branches else Load {})
 }
 
 fn Load.moved(self, length: Int) -> Load {
@@ -51,18 +62,27 @@ pub data Farthest { node: Int, distance: Int }
 // distance of 0 from itself, so it's its own answer if it's alone.
 pub fn Tree.farthest_nodes(self, lengths: [Int]? = none) -> List<Farthest> fails MeasureError {
   require has_size(lengths, @links.size)
+  claim if succeeds {
+    result.size == @node_count
+      and every node, far in result { is_farthest(self, lengths, node, far) }
+  }
+
+  claim never panics
 
   check_lengths(lengths)
   farthest = @fold<Farthest, Farthest>(
     (far, crossing) => far.moved(amount(lengths, crossing.link)),
     farther,
-    (node, branches) => {
-      itself = Farthest { node, distance: 0 }
-      if branches is some(far) { farther(itself, far) } else { itself }
-    },
+    farthest_at,
   )
 
+  proof farthest_are_right(self, lengths, farthest)
   farthest.answers
+}
+
+fn farthest_at(node: Int, branches: Farthest?) -> Farthest {
+  itself = Farthest { node, distance: 0 }
+  if branches is some(far) { farther(itself, far) } else { itself }
 }
 
 fn Farthest.moved(self, length: Int) -> Farthest {

@@ -181,6 +181,27 @@ pub spec fn amount_at(amounts: [Int]?, at: Int) -> Int {
   if amounts is some(given) { given.get(at) else 0 } else { 1 }
 }
 
+// The total length of the links on the path between two nodes.
+pub spec fn distance_between(links: [(Int, Int)], lengths: [Int]?, a: Int, b: Int) -> Int {
+  range_list(0, links.size)
+    .sum(link => if separates(links, link, a, b) { amount_at(lengths, link) } else { 0 })
+}
+
+pub spec fn total_distance(tree: Tree, lengths: [Int]?, weights: [Int]?, node: Int) -> Int {
+  range_list(0, tree.node_count)
+    .sum(other => amount_at(weights, other) * distance_between(tree.links, lengths, node, other))
+}
+
+// Whether no node is farther from this one, and no earlier node is as far.
+pub spec fn is_farthest(tree: Tree, lengths: [Int]?, node: Int, far: Farthest) -> Bool {
+  0 <= far.node < tree.node_count
+    and far.distance == distance_between(tree.links, lengths, node, far.node)
+    and every other in 0..tree.node_count {
+      distance = distance_between(tree.links, lengths, node, other)
+      distance < far.distance or (distance == far.distance and far.node <= other)
+    }
+}
+
 // What a pair of nodes adds to a link's traffic.
 pub spec fn pair_traffic(links: [(Int, Int)], weights: [Int]?, link: Int, a: Int, b: Int) -> Int {
   if separates(links, link, a, b) { amount_at(weights, a) * amount_at(weights, b) } else { 0 }

@@ -1,4 +1,4 @@
-// Why the ready-made folds add up the right things.
+// Why the ready-made folds add up the right weights.
 
 part of reroot
 
