@@ -34,31 +34,6 @@ pub fn Tree.fold<Answer: Owned, Branch: Owned + Copy, E>(
   claim if succeeds { call_combine.calls.size <= 3 * @links.size }
   claim if succeeds { call_finish.calls.size == @node_count + 2 * @links.size }
 
-  // No path has as many links as this, so the separate folds cover the whole tree.
-  spec depth = 2 * @node_count
-
-  // This is false for closures that could panic, such as the demo's, so the prover notes that the
-  // next two claims are empty there. proved.stet shows that other functions meet it.
-  spec are_lawful = always_return(cross, combine, finish) and ignores_order_and_grouping(combine)
-  claim if succeeds and are_lawful {
-    every node, answer in result.answers {
-      identical(answer, separate_fold(@links, node, none, depth, cross, combine, finish))
-    }
-  }
-
-  claim if succeeds and are_lawful {
-    every link, ends in @links {
-      identical(
-        result.sides[link].0,
-        separate_fold(@links, ends.0, link, depth, cross, combine, finish),
-      )
-        and identical(
-          result.sides[link].1,
-          separate_fold(@links, ends.1, link, depth, cross, combine, finish),
-        )
-    }
-  }
-
   var saved = pass_inward(@inward, cross, combine, finish)
 
   // The outward pass meets each node's branches in the opposite order. So what it has gathered and
@@ -71,7 +46,6 @@ pub fn Tree.fold<Answer: Owned, Branch: Owned + Copy, E>(
     invariant call_cross.calls.size == 2 * @links.size - at
       and call_finish.calls.size == 2 * @links.size - at
     invariant call_combine.calls.size <= 3 * @links.size - 2 * at
-    invariant is_partly_out(saved, gathered, sides, self, cross, combine, finish)
     invariant went_out(@inward, pass, cross, combine, finish)
       and pass.returned.size == @links.size - at
     invariant identical(saved, pass.saved[..at])
@@ -99,10 +73,6 @@ pub fn Tree.fold<Answer: Owned, Branch: Owned + Copy, E>(
   proof crosses_every_link(@links, @inward, 0)
   folded = Folded { answers, sides: unwrap_all(sides) }
   prove ended_with(self, folded, pass, cross, combine, finish)
-  proof if are_lawful {
-    passes_match_separate_folds(self, folded, cross, combine, finish)
-  }
-
   folded
 }
 
@@ -130,17 +100,13 @@ fn pass_inward<Answer: Owned, Branch: Owned + Copy, E>(
     any pass: Inward<Branch> { went_in(inward, result, pass, cross, combine, finish) }
   }
 
-  claim if succeeds and always_return(cross, combine, finish) {
-    is_saved(result, inward, cross, combine, finish)
-  }
-
   var gathered = List<Branch?>.filled(inward.size + 1, none), saved = List<Saved<Answer, Branch>>()
   spec var pass = Inward<Branch> { gathered: [gathered] }
   for at, crossing in inward {
     invariant call_cross.calls.size == at
       and call_finish.calls.size == at
       and call_combine.calls.size <= at
-    invariant saved.size == at and is_partly_in(saved, gathered, inward, cross, combine, finish)
+    invariant saved.size == at
     invariant went_in(inward, saved, pass, cross, combine, finish)
       and identical(gathered, pass.gathered[at])
 

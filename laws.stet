@@ -2,6 +2,76 @@
 
 part of reroot
 
+// If `combine` ignores order and grouping, each answer and side equals a separate fold.
+//
+// The functions that you give here have to return for any arguments, but those that you folded with
+// needn't. It's enough that they agree with these whenever they do return, as `+` does with `+%`.
+// The prover usually sees that by itself. If it doesn't, cite `models_stand_in` first.
+pub proof fn equals_separate_folds<Answer: Owned, Branch: Owned + Copy>(
+  tree: Tree,
+  folded: Folded<Answer>,
+  cross: fn(Answer, Crossing) -> Branch,
+  combine: fn(Branch, Branch) -> Branch,
+  finish: fn(Int, Branch?) -> Answer,
+) {
+  require always_return(cross, combine, finish),
+    ignores_order_and_grouping(combine),
+    is_fold_of(tree, folded, cross, combine, finish)
+  claim are_separate_folds(tree, folded, cross, combine, finish)
+
+  passes_match_separate_folds(tree, folded, cross, combine, finish)
+}
+
+// A fold is also the fold of any functions that agree with its own.
+pub proof fn models_stand_in<Answer: Owned, Branch: Owned + Copy, E>(
+  tree: Tree,
+  folded: Folded<Answer>,
+  cross: fn(Answer, Crossing) -> Branch fails E,
+  combine: fn(Branch, Branch) -> Branch fails E,
+  finish: fn(Int, Branch?) -> Answer fails E,
+  model_cross: fn(Answer, Crossing) -> Branch,
+  model_combine: fn(Branch, Branch) -> Branch,
+  model_finish: fn(Int, Branch?) -> Answer,
+) {
+  require is_fold_of(tree, folded, cross, combine, finish),
+    agree_with(cross, combine, finish, model_cross, model_combine, model_finish)
+  claim is_fold_of(tree, folded, model_cross, model_combine, model_finish)
+
+  prove every pass: Outward<Answer, Branch> {
+    if ended_with(tree, folded, pass, cross, combine, finish) {
+      ended_with(tree, folded, pass, model_cross, model_combine, model_finish)
+    }
+  } by {
+    prove every first: Inward<Branch> {
+      if went_in(tree.inward, pass.saved, first, cross, combine, finish) {
+        went_in(tree.inward, pass.saved, first, model_cross, model_combine, model_finish)
+      }
+    }
+
+    prove went_out(tree.inward, pass, model_cross, model_combine, model_finish)
+  }
+}
+
+// Whether each model returns what its function does, whenever that one returns.
+pub spec fn agree_with<Answer: Owned, Branch: Owned + Copy, E>(
+  cross: fn(Answer, Crossing) -> Branch fails E,
+  combine: fn(Branch, Branch) -> Branch fails E,
+  finish: fn(Int, Branch?) -> Answer fails E,
+  model_cross: fn(Answer, Crossing) -> Branch,
+  model_combine: fn(Branch, Branch) -> Branch,
+  model_finish: fn(Int, Branch?) -> Answer,
+) -> Bool {
+  (every answer: Answer, crossing: Crossing, branch: Branch {
+    if crosses(answer, crossing, branch, cross) { crosses(answer, crossing, branch, model_cross) }
+  })
+    and (every a: Branch, b: Branch, both: Branch {
+      if combines(a, b, both, combine) { combines(a, b, both, model_combine) }
+    })
+    and every node: Int, branches: Branch?, answer: Answer {
+      if finishes(node, branches, answer, finish) { finishes(node, branches, answer, model_finish) }
+    }
+}
+
 // Each node is counted exactly once. Say what a right answer is for some set of nodes, seen from
 // one node, and likewise a right branch. If each of the three functions keeps them right whenever
 // it returns, then each answer is right for the whole tree, and each side for its own nodes.

@@ -263,6 +263,34 @@ pub spec fn is_fold_of<Answer: Owned, Branch: Owned + Copy, E>(
   any pass: Outward<Answer, Branch> { ended_with(tree, folded, pass, cross, combine, finish) }
 }
 
+pub spec fn are_separate_folds<Answer: Owned, Branch: Owned + Copy>(
+  tree: Tree,
+  folded: Folded<Answer>,
+  cross: fn(Answer, Crossing) -> Branch,
+  combine: fn(Branch, Branch) -> Branch,
+  finish: fn(Int, Branch?) -> Answer,
+) -> Bool {
+  require always_return(cross, combine, finish)
+
+  // No path has as many links as this, so the separate folds cover the whole tree.
+  depth = tree.node_count
+  folded.answers.size == tree.node_count
+    and folded.sides.size == tree.links.size
+    and (every node, answer in folded.answers {
+      identical(answer, separate_fold(tree.links, node, none, depth, cross, combine, finish))
+    })
+    and every link, (a, b) in tree.links {
+      identical(
+        folded.sides[link].0,
+        separate_fold(tree.links, a, link, depth, cross, combine, finish),
+      )
+        and identical(
+          folded.sides[link].1,
+          separate_fold(tree.links, b, link, depth, cross, combine, finish),
+        )
+    }
+}
+
 // The usual recursive fold from one root, which looks at every link to find a node's branches. It
 // leaves out the link that it came by, and goes at most `depth` links deep.
 pub spec fn separate_fold<Answer: Owned, Branch: Owned + Copy>(

@@ -1,5 +1,5 @@
 // Chooses the village in a valley where a clinic would save people the most travel.
-import reroot { Tree }
+import reroot { Crossing, Folded, Tree, are_separate_folds, equals_separate_folds }
 
 data Village { name: Text, people: Int }
 data Road { ends: (Int, Int), km: Int }
@@ -21,6 +21,40 @@ const roads: List<Road> = [
   Road { ends: (2, 5), km: 12 },
 ]
 
+// A fold of our own. Each side of a road says how many people live on it.
+fn count_people(tree: Tree, people: [Int]) -> Folded<Int> {
+  claim are_separate_folds(
+    tree,
+    result,
+    unchanged,
+    wrapped_sum,
+    (node, branches) => wrapped_count(people, node, branches),
+  )
+
+  counted = tree.fold<Int, Int>(
+    (count, _) => count,
+    (a, b) => a + b,
+    (node, branches) => people[node] + (branches else 0),
+  )
+
+  proof equals_separate_folds(
+    tree,
+    counted,
+    unchanged,
+    wrapped_sum,
+    (node, branches) => wrapped_count(people, node, branches),
+  )
+  counted
+}
+
+// The claim's separate folds use these. They agree with the closures, but never panic.
+fn unchanged(count: Int, _crossing: Crossing) -> Int { count }
+fn wrapped_sum(a: Int, b: Int) -> Int { a +% b }
+
+fn wrapped_count(people: [Int], node: Int, branches: Int?) -> Int {
+  (people.get(node) else 0) +% (branches else 0)
+}
+
 fn main() {
   tree = Tree(villages.size, roads.map(road => road.ends))
   lengths = roads.map(road => road.km)
@@ -39,13 +73,7 @@ fn main() {
     Console.print("{indent}{villages[node].name}")
   }
 
-  // A fold of our own. Each side of a road says how many people live on it.
-  counted = tree.fold<Int, Int>(
-    (count, _) => count,
-    (a, b) => a + b,
-    (node, branches) => people[node] + (branches else 0),
-  )
-
+  counted = count_people(tree, people)
   Console.print("")
   for link, pairs in tree.traffic(people) {
     (a, b) = roads[link].ends

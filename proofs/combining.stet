@@ -12,47 +12,45 @@ proof fn combines_nothing<Branch: Owned + Copy>(
   if branches.size > 0 { combines_nothing(branches[..branches.size - 1], combine) }
 }
 
-// Any branch can be combined last.
-proof fn moves_to_end<Branch: Owned + Copy>(
+proof fn combines_one<Branch: Owned + Copy>(
   branches: [Branch?],
-  at: Int,
+  only: Int,
   combine: fn(Branch, Branch) -> Branch,
 ) {
-  require always_combines(combine), ignores_order_and_grouping(combine), 0 <= at < branches.size
-  claim identical(
-    combine_all(branches, combine),
-    combine_two(combine_all(branches.with_item_at(at, none), combine), branches[at], combine),
-  )
+  require always_combines(combine), 0 <= only < branches.size
+  require every at, branch in branches { at == only or branch is none }
+  claim identical(combine_all(branches, combine), branches[only])
 
   spec last = branches.size - 1
-  if at < last { moves_to_end(branches[..last], at, combine) }
+  if only < last {
+    combines_one(branches[..last], only, combine)
+  } else {
+    combines_nothing(branches[..last], combine)
+  }
 }
 
-// Branches give the same result in the order of some crossings as in the order of their links.
-proof fn reorders<Branch: Owned + Copy>(
-  by_step: [Branch?],
-  by_link: [Branch?],
-  steps: [Crossing],
+// Branches can be dealt into two groups in any way, and each group combined first.
+proof fn combines_halves<Branch: Owned + Copy>(
+  first: [Branch?],
+  second: [Branch?],
+  both: [Branch?],
   combine: fn(Branch, Branch) -> Branch,
 ) {
   require always_combines(combine), ignores_order_and_grouping(combine)
-  require by_step.size == steps.size, steps.all_distinct(step => step.link)
-  require every at, step in steps {
-    step.link < by_link.size and identical(by_step[at], by_link[step.link])
+  require first.size == both.size, second.size == both.size
+  require every at, branch in both {
+    (identical(first[at], branch) and second[at] is none)
+      or (first[at] is none and identical(second[at], branch))
   }
 
-  require every link, branch in by_link {
-    branch is none or any step in steps { step.link == link }
-  }
+  decreases both.size
+  claim identical(
+    combine_all(both, combine),
+    combine_two(combine_all(first, combine), combine_all(second, combine), combine),
+  )
 
-  decreases steps.size
-  claim identical(combine_all(by_step, combine), combine_all(by_link, combine))
-
-  if steps.size == 0 {
-    combines_nothing(by_link, combine)
-  } else {
-    spec last = steps.size - 1
-    moves_to_end(by_link, steps[last].link, combine)
-    reorders(by_step[..last], by_link.with_item_at(steps[last].link, none), steps[..last], combine)
+  spec last = both.size - 1
+  if last >= 0 {
+    combines_halves(first[..last], second[..last], both[..last], combine)
   }
 }
