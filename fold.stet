@@ -30,6 +30,7 @@ pub fn Tree.fold<Answer: Owned, Branch: Owned + Copy, E>(
   }
 
   claim if succeeds { is_fold_of(self, result, cross, combine, finish) }
+  claim if fails { fold_stops(self, cross, combine, finish) }
   claim if succeeds { call_cross.calls.size == 2 * @links.size }
   claim if succeeds { call_combine.calls.size <= 3 * @links.size }
   claim if succeeds { call_finish.calls.size == @node_count + 2 * @links.size }
@@ -56,6 +57,8 @@ pub fn Tree.fold<Answer: Owned, Branch: Owned + Copy, E>(
 
     Crossing { link, from: child, to: parent } = crossing
     Saved { side, branch, earlier } = saved.pop() else panic("each link was crossed inward")
+    prove can_step_out(crossing, pass.saved[at], gathered[parent], cross, combine, finish)
+      or stops_outward(@inward, pass, cross, combine, finish)
     others = join(earlier, gathered[parent], combine)
     far_side = call_finish(parent, others, finish)
     gathered[child] = call_cross(far_side, crossing.reversed(), cross)
@@ -100,6 +103,8 @@ fn pass_inward<Answer: Owned, Branch: Owned + Copy, E>(
     any pass: Inward<Branch> { went_in(inward, result, pass, cross, combine, finish) }
   }
 
+  claim if fails { ever_stops_inward(inward, cross, combine, finish) }
+
   var gathered = List<Branch?>.filled(inward.size + 1, none), saved = List<Saved<Answer, Branch>>()
   spec var pass = Inward<Branch> { gathered: [gathered] }
   for at, crossing in inward {
@@ -110,6 +115,10 @@ fn pass_inward<Answer: Owned, Branch: Owned + Copy, E>(
     invariant went_in(inward, saved, pass, cross, combine, finish)
       and identical(gathered, pass.gathered[at])
 
+    prove can_step_in(crossing, gathered, cross, combine, finish)
+      or stops_inward(inward, saved, pass, cross, combine, finish)
+    prove can_step_in(crossing, gathered, cross, combine, finish)
+      or ever_stops_inward(inward, cross, combine, finish)
     side = call_finish(crossing.from, gathered[crossing.from], finish)
     branch = call_cross(side, crossing, cross)
     joined = join(gathered[crossing.to], branch, combine)

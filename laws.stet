@@ -95,6 +95,36 @@ pub proof fn counts_each_node_once<Answer: Owned, Branch: Owned + Copy, E>(
   }
 }
 
+// A fold can't fail if its functions return whenever their arguments are right.
+pub proof fn never_stops<Answer: Owned, Branch: Owned + Copy, E>(
+  tree: Tree,
+  cross: fn(Answer, Crossing) -> Branch fails E,
+  combine: fn(Branch, Branch) -> Branch fails E,
+  finish: fn(Int, Branch?) -> Answer fails E,
+  is_answer: fn(Int, Marks, Answer) -> Bool,
+  is_branch: fn(Int, Marks, Branch) -> Bool,
+) {
+  require keep_right(tree, cross, combine, finish, is_answer, is_branch),
+    return_when_fair(tree, cross, combine, finish, is_answer, is_branch)
+  claim not fold_stops(tree, cross, combine, finish)
+
+  prove every saved: List<Saved<Answer, Branch>>, pass: Inward<Branch> {
+    not stops_inward(tree.inward, saved, pass, cross, combine, finish)
+  } by {
+    if stops_inward(tree.inward, saved, pass, cross, combine, finish) {
+      goes_on_inward(tree, saved, pass, cross, combine, finish, is_answer, is_branch)
+    }
+  }
+
+  prove every pass: Outward<Answer, Branch> {
+    not stops_outward(tree.inward, pass, cross, combine, finish)
+  } by {
+    if stops_outward(tree.inward, pass, cross, combine, finish) {
+      goes_on_outward(tree, pass, cross, combine, finish, is_answer, is_branch)
+    }
+  }
+}
+
 pub spec fn are_right<Answer: Owned>(
   tree: Tree,
   folded: Folded<Answer>,
@@ -131,6 +161,25 @@ pub spec fn keep_right<Answer: Owned, Branch: Owned + Copy, E>(
       if call.is_fair(tree, is_branch) and finishes(call.node, call.branches, answer, finish) {
         is_answer(call.node, call.nodes, answer)
       }
+    }
+}
+
+pub spec fn return_when_fair<Answer: Owned, Branch: Owned + Copy, E>(
+  tree: Tree,
+  cross: fn(Answer, Crossing) -> Branch fails E,
+  combine: fn(Branch, Branch) -> Branch fails E,
+  finish: fn(Int, Branch?) -> Answer fails E,
+  is_answer: fn(Int, Marks, Answer) -> Bool,
+  is_branch: fn(Int, Marks, Branch) -> Bool,
+) -> Bool {
+  (every call: CrossCall<Answer> {
+    if call.is_fair(tree, is_answer) { call_cross(call.answer, call.crossing, cross) returns _ }
+  })
+    and (every call: CombineCall<Branch> {
+      if call.is_fair(tree, is_branch) { call_combine(call.a, call.b, combine) returns _ }
+    })
+    and every call: FinishCall<Branch> {
+      if call.is_fair(tree, is_branch) { call_finish(call.node, call.branches, finish) returns _ }
     }
 }
 

@@ -6,7 +6,7 @@ import graph
 
 part fold, rooted, measures, terms, laws
 part proofs/peel, proofs/parts, proofs/paths, proofs/cuts, proofs/outline
-part proofs/calls, proofs/counting, proofs/combining, proofs/separate, proofs/sums
+part proofs/calls, proofs/counting, proofs/progress, proofs/combining, proofs/separate, proofs/sums
 part proofs/distances
 
 // An unrooted tree. Its nodes are numbered from 0, and a link's number is its index in `links`.

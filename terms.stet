@@ -263,6 +263,18 @@ pub spec fn is_fold_of<Answer: Owned, Branch: Owned + Copy, E>(
   any pass: Outward<Answer, Branch> { ended_with(tree, folded, pass, cross, combine, finish) }
 }
 
+// Whether the two passes come to a call that doesn't return.
+pub spec fn fold_stops<Answer: Owned, Branch: Owned + Copy, E>(
+  tree: Tree,
+  cross: fn(Answer, Crossing) -> Branch fails E,
+  combine: fn(Branch, Branch) -> Branch fails E,
+  finish: fn(Int, Branch?) -> Answer fails E,
+) -> Bool {
+  ever_stops_inward(tree.inward, cross, combine, finish) or any pass: Outward<Answer, Branch> {
+    stops_outward(tree.inward, pass, cross, combine, finish)
+  }
+}
+
 pub spec fn are_separate_folds<Answer: Owned, Branch: Owned + Copy>(
   tree: Tree,
   folded: Folded<Answer>,

@@ -145,3 +145,86 @@ spec fn ended_with<Answer: Owned, Branch: Owned + Copy, E>(
       identical(folded.sides[step.link], sides_at(tree, pass, at))
     }
 }
+
+spec fn can_join<Branch: Owned + Copy, E>(
+  first: Branch?,
+  second: Branch?,
+  combine: fn(Branch, Branch) -> Branch fails E,
+) -> Bool {
+  any joined: Branch? { joins(first, second, joined, combine) }
+}
+
+// Whether the calls of a step inward all return.
+spec fn can_step_in<Answer: Owned, Branch: Owned + Copy, E>(
+  step: Crossing,
+  was: [Branch?],
+  cross: fn(Answer, Crossing) -> Branch fails E,
+  combine: fn(Branch, Branch) -> Branch fails E,
+  finish: fn(Int, Branch?) -> Answer fails E,
+) -> Bool {
+  step.from < was.size and step.to < was.size and any side: Answer, branch: Branch {
+    finishes(step.from, was[step.from], side, finish)
+      and crosses(side, step, branch, cross)
+      and can_join(was[step.to], some(branch), combine)
+  }
+}
+
+spec fn can_step_out<Answer: Owned, Branch: Owned + Copy, E>(
+  step: Crossing,
+  saved: Saved<Answer, Branch>,
+  gathered: Branch?,
+  cross: fn(Answer, Crossing) -> Branch fails E,
+  combine: fn(Branch, Branch) -> Branch fails E,
+  finish: fn(Int, Branch?) -> Answer fails E,
+) -> Bool {
+  can_join(some(saved.branch), gathered, combine)
+    and any others: Branch?, side: Answer, branch: Branch {
+      joins(saved.earlier, gathered, others, combine)
+        and finishes(step.to, others, side, finish)
+        and crosses(side, step.reversed(), branch, cross)
+    }
+}
+
+// Whether the inward pass gets as far as a step that it can't take.
+spec fn stops_inward<Answer: Owned, Branch: Owned + Copy, E>(
+  inward: [Crossing],
+  saved: [Saved<Answer, Branch>],
+  pass: Inward<Branch>,
+  cross: fn(Answer, Crossing) -> Branch fails E,
+  combine: fn(Branch, Branch) -> Branch fails E,
+  finish: fn(Int, Branch?) -> Answer fails E,
+) -> Bool {
+  went_in(inward, saved, pass, cross, combine, finish)
+    and saved.size < inward.size
+    and not can_step_in(inward[saved.size], pass.gathered[saved.size], cross, combine, finish)
+}
+
+spec fn ever_stops_inward<Answer: Owned, Branch: Owned + Copy, E>(
+  inward: [Crossing],
+  cross: fn(Answer, Crossing) -> Branch fails E,
+  combine: fn(Branch, Branch) -> Branch fails E,
+  finish: fn(Int, Branch?) -> Answer fails E,
+) -> Bool {
+  any saved: List<Saved<Answer, Branch>>, pass: Inward<Branch> {
+    stops_inward(inward, saved, pass, cross, combine, finish)
+  }
+}
+
+// The same for the outward pass, or for the last call of `finish` at some node.
+spec fn stops_outward<Answer: Owned, Branch: Owned + Copy, E>(
+  inward: [Crossing],
+  pass: Outward<Answer, Branch>,
+  cross: fn(Answer, Crossing) -> Branch fails E,
+  combine: fn(Branch, Branch) -> Branch fails E,
+  finish: fn(Int, Branch?) -> Answer fails E,
+) -> Bool {
+  if not went_out(inward, pass, cross, combine, finish) { return false }
+  was = pass.gathered[pass.returned.size]
+  at = inward.size - 1 - pass.returned.size
+  if at < 0 {
+    return any node, branches in was { not (call_finish(node, branches, finish) returns _) }
+  }
+
+  was.get(inward[at].to) is some(gathered)
+    and not can_step_out(inward[at], pass.saved[at], gathered, cross, combine, finish)
+}
