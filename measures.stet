@@ -30,10 +30,26 @@ pub fn Tree.total_distances(self, lengths: [Int]? = none, weights: [Int]? = none
       and every node, total in result { total == total_distance(self, lengths, weights, node) }
   }
 
+  claim succeeds
+    == (has_no_negative(lengths)
+      and has_no_negative(weights)
+      and totals_fit(self, lengths, weights))
+  claim every link in 0..@links.size {
+    if is_first_negative(lengths, link) { fails :negative_length(link) }
+  }
+
+  claim every node in 0..@node_count {
+    if has_no_negative(lengths) and is_first_negative(weights, node) {
+      fails :negative_weight(node)
+    }
+  }
+
   claim never panics
+  claim terminates
 
   check_lengths(lengths)
   check_weights(weights)
+  proof if totals_fit(self, lengths, weights) { loads_never_stop(self, lengths, weights) }
   loads = @fold<Load, Load>(
     (load, crossing) => load.moved(amount(lengths, crossing.link)),
     (a, b) => a.plus(b),
@@ -67,9 +83,16 @@ pub fn Tree.farthest_nodes(self, lengths: [Int]? = none) -> List<Farthest> fails
       and every node, far in result { is_farthest(self, lengths, node, far) }
   }
 
+  claim succeeds == (has_no_negative(lengths) and distances_fit(self, lengths))
+  claim every link in 0..@links.size {
+    if is_first_negative(lengths, link) { fails :negative_length(link) }
+  }
+
   claim never panics
+  claim terminates
 
   check_lengths(lengths)
+  proof if distances_fit(self, lengths) { farthest_never_stop(self, lengths) }
   farthest = @fold<Farthest, Farthest>(
     (far, crossing) => far.moved(amount(lengths, crossing.link)),
     farther,
@@ -104,9 +127,16 @@ pub fn Tree.traffic(self, weights: [Int]? = none) -> List<Int> fails MeasureErro
     }
   }
 
+  claim succeeds == (has_no_negative(weights) and traffic_fits(self, weights))
+  claim every node in 0..@node_count {
+    if is_first_negative(weights, node) { fails :negative_weight(node) }
+  }
+
   claim never panics
+  claim terminates
 
   check_weights(weights)
+  proof if traffic_fits(self, weights) { weights_never_stop(self, weights) }
   totals = @fold<Int, Int>(unchanged, add, (node, branches) => with_weight(weights, node, branches))
   proof traffic_is_right(self, weights, totals)
   totals.sides.map(((a, b)) => multiply(a, b))

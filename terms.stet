@@ -181,6 +181,24 @@ pub spec fn amount_at(amounts: [Int]?, at: Int) -> Int {
   if amounts is some(given) { given.get(at) else 0 } else { 1 }
 }
 
+pub spec fn has_no_negative(amounts: [Int]?) -> Bool {
+  if amounts is some(given) {
+    every amount in given { amount >= 0 }
+  } else {
+    true
+  }
+}
+
+pub spec fn fits(number: Int) -> Bool { number <= Int.max_value() }
+
+pub spec fn total_weight(weights: [Int]?, node_count: Int) -> Int {
+  range_list(0, node_count).sum(node => amount_at(weights, node))
+}
+
+pub spec fn is_first_negative(amounts: [Int]?, at: Int) -> Bool {
+  amount_at(amounts, at) < 0 and every earlier in 0..at { amount_at(amounts, earlier) >= 0 }
+}
+
 // The total length of the links on the path between two nodes.
 pub spec fn distance_between(links: [(Int, Int)], lengths: [Int]?, a: Int, b: Int) -> Int {
   range_list(0, links.size)
@@ -190,6 +208,17 @@ pub spec fn distance_between(links: [(Int, Int)], lengths: [Int]?, a: Int, b: In
 pub spec fn total_distance(tree: Tree, lengths: [Int]?, weights: [Int]?, node: Int) -> Int {
   range_list(0, tree.node_count)
     .sum(other => amount_at(weights, other) * distance_between(tree.links, lengths, node, other))
+}
+
+pub spec fn totals_fit(tree: Tree, lengths: [Int]?, weights: [Int]?) -> Bool {
+  fits(total_weight(weights, tree.node_count))
+    and every node in 0..tree.node_count { fits(total_distance(tree, lengths, weights, node)) }
+}
+
+pub spec fn distances_fit(tree: Tree, lengths: [Int]?) -> Bool {
+  every a in 0..tree.node_count, b in 0..tree.node_count {
+    fits(distance_between(tree.links, lengths, a, b))
+  }
 }
 
 // Whether no node is farther from this one, and no earlier node is as far.
@@ -215,6 +244,12 @@ pub spec fn traffic_across(
 ) -> Int {
   range_list(0, node_count)
     .sum(b => range_list(0, b).sum(a => pair_traffic(links, weights, link, a, b)))
+}
+
+pub spec fn traffic_fits(tree: Tree, weights: [Int]?) -> Bool {
+  fits(total_weight(weights, tree.node_count)) and every link in 0..tree.links.size {
+    fits(traffic_across(tree.links, weights, link, tree.node_count))
+  }
 }
 
 // Whether a call of `cross` returns this branch, and doesn't fail, panic or run forever. The next

@@ -165,6 +165,104 @@ proof fn loads_stay_right(tree: Tree, lengths: [Int]?, weights: [Int]?) {
   }
 }
 
+proof fn is_never_negative(tree: Tree, lengths: [Int]?, a: Int, b: Int) {
+  require has_no_negative(lengths)
+  claim distance_between(tree.links, lengths, a, b) >= 0
+}
+
+proof fn is_no_farther(
+  tree: Tree,
+  lengths: [Int]?,
+  weights: [Int]?,
+  node: Int,
+  nodes: Marks,
+  size: Int,
+) {
+  require has_no_negative(lengths), has_no_negative(weights), 0 <= size <= tree.node_count
+  claim 0
+    <= distance_to(tree, lengths, weights, node, nodes, size)
+    <= distance_to(tree, lengths, weights, node, all_nodes(tree), size)
+
+  if size > 0 {
+    is_no_farther(tree, lengths, weights, node, nodes, size - 1)
+    is_never_negative(tree, lengths, node, size - 1)
+  }
+}
+
+// A part's load is no more than the whole tree's.
+proof fn load_fits(tree: Tree, lengths: [Int]?, weights: [Int]?, node: Int, nodes: Marks) {
+  require has_no_negative(lengths), has_no_negative(weights), totals_fit(tree, lengths, weights)
+  require 0 <= node < tree.node_count
+  claim 0 <= weight_of(weights, nodes, tree.node_count) <= Int.max_value()
+  claim 0 <= distance_to(tree, lengths, weights, node, nodes, tree.node_count) <= Int.max_value()
+
+  weighs_no_more(weights, nodes, tree.node_count)
+  is_no_farther(tree, lengths, weights, node, nodes, tree.node_count)
+  prove distance_to(tree, lengths, weights, node, all_nodes(tree), tree.node_count)
+    == total_distance(tree, lengths, weights, node)
+}
+
+proof fn loads_never_stop(tree: Tree, lengths: [Int]?, weights: [Int]?) {
+  require has_size(lengths, tree.links.size), has_size(weights, tree.node_count)
+  require has_no_negative(lengths), has_no_negative(weights), totals_fit(tree, lengths, weights)
+  claim not fold_stops<Load, Load, MeasureError>(
+    tree,
+    (load, crossing) => load.moved(amount(lengths, crossing.link)),
+    (a, b) => a.plus(b),
+    (node, branches) => load_at(weights, node, branches),
+  )
+
+  spec size = tree.node_count
+  prove every call: CrossCall<Load> {
+    if call.is_fair(
+      tree,
+      (node, nodes, load) => is_load(tree, lengths, weights, node, nodes, load),
+    ) {
+      call.answer.moved(amount(lengths, call.crossing.link)) returns _
+    }
+  } by {
+    moves_load(tree, lengths, weights, call.crossing, size)
+    load_fits(tree, lengths, weights, call.crossing.from, call.nodes)
+    load_fits(tree, lengths, weights, call.crossing.to, call.nodes)
+  }
+
+  prove every call: CombineCall<Load> {
+    if call.is_fair(
+      tree,
+      (node, nodes, load) => is_load(tree, lengths, weights, node, nodes, load),
+    ) {
+      call.a.plus(call.b) returns _
+    }
+  } by {
+    weighs_combined(weights, call, size)
+    combines_loads(tree, lengths, weights, call, size)
+    load_fits(tree, lengths, weights, call.node, call.nodes)
+  }
+
+  prove every call: FinishCall<Load> {
+    if call.is_fair(
+      tree,
+      (node, nodes, load) => is_load(tree, lengths, weights, node, nodes, load),
+    ) {
+      load_at(weights, call.node, call.branches) returns _
+    }
+  } by {
+    weighs_finished(weights, call, size)
+    finishes_load(tree, lengths, weights, call, size)
+    load_fits(tree, lengths, weights, call.node, call.nodes)
+  }
+
+  loads_stay_right(tree, lengths, weights)
+  never_stops<Load, Load, MeasureError>(
+    tree,
+    (load, crossing) => load.moved(amount(lengths, crossing.link)),
+    (a, b) => a.plus(b),
+    (node, branches) => load_at(weights, node, branches),
+    (node, nodes, load) => is_load(tree, lengths, weights, node, nodes, load),
+    (node, nodes, load) => is_load(tree, lengths, weights, node, nodes, load),
+  )
+}
+
 proof fn totals_are_right(tree: Tree, lengths: [Int]?, weights: [Int]?, loads: Folded<Load>) {
   require has_size(lengths, tree.links.size), has_size(weights, tree.node_count)
   require is_fold_of<Load, Load, MeasureError>(
@@ -176,6 +274,7 @@ proof fn totals_are_right(tree: Tree, lengths: [Int]?, weights: [Int]?, loads: F
   )
   claim every node, load in loads.answers {
     load.distance == total_distance(tree, lengths, weights, node)
+      and load.weight == total_weight(weights, tree.node_count)
   }
 
   loads_stay_right(tree, lengths, weights)
@@ -238,6 +337,34 @@ proof fn farthest_stay_right(tree: Tree, lengths: [Int]?) {
   } by {
     is_no_way_off(tree, lengths, node)
   }
+}
+
+proof fn farthest_never_stop(tree: Tree, lengths: [Int]?) {
+  require has_size(lengths, tree.links.size), has_no_negative(lengths), distances_fit(tree, lengths)
+  claim not fold_stops<Farthest, Farthest, MeasureError>(
+    tree,
+    (far, crossing) => far.moved(amount(lengths, crossing.link)),
+    farther,
+    farthest_at,
+  )
+
+  prove every call: CrossCall<Farthest> {
+    if call.is_fair(tree, (node, nodes, far) => is_farthest_of(tree, lengths, node, nodes, far)) {
+      call.answer.moved(amount(lengths, call.crossing.link)) returns _
+    }
+  } by {
+    adds_length(tree, lengths, call.crossing, call.answer.node)
+  }
+
+  farthest_stay_right(tree, lengths)
+  never_stops<Farthest, Farthest, MeasureError>(
+    tree,
+    (far, crossing) => far.moved(amount(lengths, crossing.link)),
+    farther,
+    farthest_at,
+    (node, nodes, far) => is_farthest_of(tree, lengths, node, nodes, far),
+    (node, nodes, far) => is_farthest_of(tree, lengths, node, nodes, far),
+  )
 }
 
 proof fn farthest_are_right(tree: Tree, lengths: [Int]?, farthest: Folded<Farthest>) {

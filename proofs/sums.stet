@@ -59,20 +59,36 @@ proof fn multiplies_sides(tree: Tree, weights: [Int]?, link: Int, size: Int) {
   }
 }
 
-proof fn traffic_is_right(tree: Tree, weights: [Int]?, totals: Folded<Int>) {
+proof fn weighs_no_more(weights: [Int]?, nodes: Marks, size: Int) {
+  require has_no_negative(weights)
+  claim 0 <= weight_of(weights, nodes, size) <= total_weight(weights, size)
+
+  if size > 0 { weighs_no_more(weights, nodes, size - 1) }
+}
+
+proof fn weights_stay_right(tree: Tree, weights: [Int]?) {
   require has_size(weights, tree.node_count)
-  require is_fold_of(
+
+  spec size = tree.node_count
+  claim keep_right<Int, Int, MeasureError>(
     tree,
-    totals,
     unchanged,
     add,
     (node, branches) => with_weight(weights, node, branches),
+    (_, nodes, total) => total == weight_of(weights, nodes, size),
+    (_, nodes, total) => total == weight_of(weights, nodes, size),
   )
-  claim every link, (a, b) in totals.sides {
-    a * b == traffic_across(tree.links, weights, link, tree.node_count)
+  claim if has_no_negative(weights) and fits(total_weight(weights, size)) {
+    return_when_fair<Int, Int, MeasureError>(
+      tree,
+      unchanged,
+      add,
+      (node, branches) => with_weight(weights, node, branches),
+      (_, nodes, total) => total == weight_of(weights, nodes, size),
+      (_, nodes, total) => total == weight_of(weights, nodes, size),
+    )
   }
 
-  spec size = tree.node_count
   prove every call: CombineCall<Int> {
     if call.is_fair(tree, (_, nodes, total) => total == weight_of(weights, nodes, size)) {
       call.a + call.b == weight_of(weights, call.nodes, size)
@@ -89,7 +105,53 @@ proof fn traffic_is_right(tree: Tree, weights: [Int]?, totals: Folded<Int>) {
     weighs_finished(weights, call, size)
   }
 
-  counts_each_node_once(
+  prove every nodes: Marks {
+    if has_no_negative(weights) {
+      0 <= weight_of(weights, nodes, size) <= total_weight(weights, size)
+    }
+  } by {
+    weighs_no_more(weights, nodes, size)
+  }
+}
+
+proof fn weights_never_stop(tree: Tree, weights: [Int]?) {
+  require has_size(weights, tree.node_count), has_no_negative(weights), traffic_fits(tree, weights)
+  claim not fold_stops<Int, Int, MeasureError>(
+    tree,
+    unchanged,
+    add,
+    (node, branches) => with_weight(weights, node, branches),
+  )
+
+  spec size = tree.node_count
+  weights_stay_right(tree, weights)
+  never_stops<Int, Int, MeasureError>(
+    tree,
+    unchanged,
+    add,
+    (node, branches) => with_weight(weights, node, branches),
+    (_, nodes, total) => total == weight_of(weights, nodes, size),
+    (_, nodes, total) => total == weight_of(weights, nodes, size),
+  )
+}
+
+proof fn traffic_is_right(tree: Tree, weights: [Int]?, totals: Folded<Int>) {
+  require has_size(weights, tree.node_count), has_no_negative(weights)
+  require is_fold_of<Int, Int, MeasureError>(
+    tree,
+    totals,
+    unchanged,
+    add,
+    (node, branches) => with_weight(weights, node, branches),
+  )
+  claim totals.answers.get(0) == total_weight(weights, tree.node_count)
+  claim every link, (a, b) in totals.sides {
+    a >= 0 and b >= 0 and a * b == traffic_across(tree.links, weights, link, tree.node_count)
+  }
+
+  spec size = tree.node_count
+  weights_stay_right(tree, weights)
+  counts_each_node_once<Int, Int, MeasureError>(
     tree,
     totals,
     unchanged,
@@ -98,10 +160,11 @@ proof fn traffic_is_right(tree: Tree, weights: [Int]?, totals: Folded<Int>) {
     (_, nodes, total) => total == weight_of(weights, nodes, size),
     (_, nodes, total) => total == weight_of(weights, nodes, size),
   )
-
   prove every link, (a, b) in totals.sides {
-    a * b == traffic_across(tree.links, weights, link, size)
+    a >= 0 and b >= 0 and a * b == traffic_across(tree.links, weights, link, size)
   } by {
     multiplies_sides(tree, weights, link, size)
+    weighs_no_more(weights, side_of(tree, link, tree.links[link].0), size)
+    weighs_no_more(weights, side_of(tree, link, tree.links[link].1), size)
   }
 }
