@@ -77,7 +77,7 @@ proof fn finds_last_link(links: [(Int, Int)], is_left: [Bool], node: Int, size: 
 }
 
 proof fn removes_link(links: [(Int, Int)], is_left: [Bool], link: Int, node: Int, size: Int) {
-  require 0 <= size <= links.size, size <= is_left.size, size <= 1 << 56
+  require 0 <= size <= links.size <= 1 << 56, size <= is_left.size
   require 0 <= link < links.size, link < is_left.size, is_left[link]
 
   spec rest = is_left.with_item_at(link, false)
