@@ -47,8 +47,6 @@ pub proof fn models_stand_in<Answer: Owned, Branch: Owned + Copy, E>(
         went_in(tree.inward, pass.saved, first, model_cross, model_combine, model_finish)
       }
     }
-
-    prove went_out(tree.inward, pass, model_cross, model_combine, model_finish)
   }
 }
 

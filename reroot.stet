@@ -90,6 +90,8 @@ fn peel(links: [(Int, Int)], root: Size) -> List<Crossing>? {
     invariant remaining.size == links.size + 1 and are_clear_of(links, is_left, inward)
     invariant is_tally(remaining, links, is_left, links.size) and is_peeling(links, inward, root)
     invariant inward.size + is_left.count(it => it) == links.size
+
+    // No leaf is left behind, so links only remain at the end if there's a loop.
     invariant every node in 0..start { node == root or remaining[node].count != 1 }
 
     var leaf = start

@@ -22,11 +22,7 @@ proof fn combines_one<Branch: Owned + Copy>(
   claim identical(combine_all(branches, combine), branches[only])
 
   spec last = branches.size - 1
-  if only < last {
-    combines_one(branches[..last], only, combine)
-  } else {
-    combines_nothing(branches[..last], combine)
-  }
+  if only < last { combines_one(branches[..last], only, combine) }
 }
 
 // Branches can be dealt into two groups in any way, and each group combined first.

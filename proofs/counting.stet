@@ -53,12 +53,9 @@ proof fn reaches_by_step(tree: Tree, at: Int) {
       reached(tree, node, 0, at) == reached(tree, node, 0, at + 1)
         and reached(tree, node, at, end) == reached(tree, node, at + 1, end)
     }
-  } by {
-    divides_all(tree, node)
   }
 
   finds_sides(tree, at)
-  divides_all(tree, step.from)
 }
 
 proof fn joins_right<Answer: Owned, Branch: Owned + Copy, E>(

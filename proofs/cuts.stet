@@ -72,13 +72,9 @@ proof fn some_link_leads(tree: Tree, node: Int, other: Int) {
   prove every link, ends in tree.links {
     is_led_to(tree.links, node, ends.0) == is_led_to(tree.links, node, ends.1)
   } by {
+    // One of the node's own links leads to its other end, and any other link changes nothing.
     if ends.0 == node { prove leads_to(tree.links, link, node, ends.1) }
     if ends.1 == node { prove leads_to(tree.links, link, node, ends.0) }
-    if ends.0 != node and ends.1 != node {
-      prove every cut in 0..tree.links.size {
-        leads_to(tree.links, cut, node, ends.0) == leads_to(tree.links, cut, node, ends.1)
-      }
-    }
   }
 
   spreads(tree.links, tree.links.size, at => is_led_to(tree.links, node, at), node)
@@ -95,12 +91,13 @@ proof fn one_link_leads(tree: Tree, first: Int, second: Int, node: Int, other: I
 
   if first != second and both_lead(tree.links, first, second, node, other) {
     has_no_fault(tree)
-    prove every link, ends in tree.links {
+
+    // Neither link has an end that's beyond both, so no step from `node` ever gets there.
+    prove every ends in tree.links {
       both_lead(tree.links, first, second, node, ends.0)
         == both_lead(tree.links, first, second, node, ends.1)
     } by {
-      separates_own_ends(tree, first, link)
-      separates_own_ends(tree, second, link)
+      crosses_one_cut(tree)
     }
 
     spreads(tree.links, tree.links.size, at => both_lead(tree.links, first, second, node, at), node)
@@ -130,7 +127,6 @@ proof fn divides_nodes(tree: Tree, node: Int, other: Int) {
       == ((step.from == node or step.to == node) and separates(tree.links, step.link, node, other))
   }
 
-  unfold step_toward(tree, node, other)
   some_link_leads(tree, node, other)
   crosses_every_link(tree.links, tree.inward, 0)
   prove every at, step in tree.inward {

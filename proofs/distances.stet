@@ -145,7 +145,6 @@ proof fn loads_stay_right(tree: Tree, lengths: [Int]?, weights: [Int]?) {
           == call.a.distance + call.b.distance
     }
   } by {
-    weighs_combined(weights, call, size)
     combines_loads(tree, lengths, weights, call, size)
   }
 
@@ -248,8 +247,6 @@ proof fn loads_never_stop(tree: Tree, lengths: [Int]?, weights: [Int]?) {
     }
   } by {
     weighs_finished(weights, call, size)
-    finishes_load(tree, lengths, weights, call, size)
-    load_fits(tree, lengths, weights, call.node, call.nodes)
   }
 
   loads_stay_right(tree, lengths, weights)
@@ -332,11 +329,7 @@ proof fn farthest_stay_right(tree: Tree, lengths: [Int]?) {
     adds_length(tree, lengths, crossing, other)
   }
 
-  prove every node in 0..tree.node_count {
-    distance_between(tree.links, lengths, node, node) == 0
-  } by {
-    is_no_way_off(tree, lengths, node)
-  }
+  prove every node in 0..tree.node_count { distance_between(tree.links, lengths, node, node) == 0 }
 }
 
 proof fn farthest_never_stop(tree: Tree, lengths: [Int]?) {

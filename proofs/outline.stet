@@ -59,7 +59,6 @@ proof fn adds_up_counts(numbers: [Int], limit: Int) {
   if numbers.last() is some(last) {
     spec rest = numbers[..numbers.size - 1]
     adds_up_counts(rest, limit)
-    prove numbers == rest + [last]
     sum_differs_at(
       range_list(0, limit),
       last,

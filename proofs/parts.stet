@@ -42,22 +42,14 @@ proof fn counts_parts(links: [(Int, Int)], size: Int, node_count: Int) {
   claim if closes_no_loop(links, size) { count == node_count - size }
 
   spec nodes = range_list(0, node_count)
-  if size == 0 {
-    sum_bounds(nodes, node => names_part(links, size, node), 1, 1)
-  } else {
+  if size > 0 {
     spec (a, b) = links[size - 1]
     spec lost = max(part_of(links, size - 1, none, a), part_of(links, size - 1, none, b))
     counts_parts(links, size - 1, node_count)
     is_own_part(links, size - 1, a)
-    is_own_part(links, size - 1, b)
     stays_in_range(links, size - 1, node_count, a)
-    stays_in_range(links, size - 1, node_count, b)
-    prove every node in nodes {
-      node == lost or names_part(links, size, node) == names_part(links, size - 1, node)
-    } by {
-      stays_in_range(links, size - 1, node_count, node)
-    }
 
+    // The higher of the two parts that the link joins is the only one to lose its name.
     sum_differs_at(
       nodes,
       lost,

@@ -37,12 +37,6 @@ proof fn joins_paths(
   require part_of(links, size, cut, from) != part_of(links, size, cut, to)
 
   claim is_path(links, before + [middle] + after, from, to)
-
-  prove every step in before {
-    every other in after { step.link != other.link }
-  } by {
-    joins_ends(links, size, cut, step.link)
-  }
 }
 
 // A path between two nodes that the first `size` links connect.
@@ -81,7 +75,6 @@ proof fn finds_loop(links: [(Int, Int)], size: Int, cut: Int?, link: Int) {
 
   spec (a, b) = links[link]
   spec loop_walk = path_between(links, size, cut, a, b) + [Crossing { link, from: b, to: a }]
-  prove is_loop(links, loop_walk)
   pigeonhole_in_range(loop_walk, step => step.link, 0, links.size)
 }
 
@@ -109,7 +102,6 @@ proof fn real_tree_has_no_fault(links: [(Int, Int)], node_count: Int) {
 
   if not reaches_all(links, node_count) { finds_island(links, node_count) }
   counts_parts(links, links.size, node_count)
-  sum_differs_at(range_list(0, node_count), 0, node => names_part(links, links.size, node), _ => 0)
   prove every link in 0..links.size { not closes_loop(links, link) } by {
     finds_loop(links, link, none, link)
   }

@@ -132,7 +132,6 @@ proof fn crosses_separately<Answer: Owned, Branch: Owned + Copy>(
     combine,
     finish,
   )
-  prove every link, branch in branches { link == call.crossing.link or branch is none }
   combines_one(branches, call.crossing.link, combine)
 }
 
@@ -184,9 +183,6 @@ proof fn finishes_separately<Answer: Owned, Branch: Owned + Copy>(
 
   weighs_finished(none, call, tree.node_count)
   crosses_one_cut(tree)
-  prove every link, ends in tree.links { ends.0 != ends.1 } by {
-    separates_own_ends(tree, link, link)
-  }
 
   prove identical(
     branches,
@@ -286,7 +282,6 @@ proof fn keep_separate_folds<Answer: Owned, Branch: Owned + Copy>(
     }
   } by {
     weighs_finished(none, call, tree.node_count)
-    prove size_of(tree, call.nodes) == size_of(tree, call.others) + 1
     prove every depth in size_of(tree, call.nodes)..=tree.node_count {
       identical(
         combine_all(

@@ -93,8 +93,6 @@ proof fn weights_stay_right(tree: Tree, weights: [Int]?) {
     if call.is_fair(tree, (_, nodes, total) => total == weight_of(weights, nodes, size)) {
       call.a + call.b == weight_of(weights, call.nodes, size)
     }
-  } by {
-    weighs_combined(weights, call, size)
   }
 
   prove every call: FinishCall<Int> {
@@ -109,8 +107,6 @@ proof fn weights_stay_right(tree: Tree, weights: [Int]?) {
     if has_no_negative(weights) {
       0 <= weight_of(weights, nodes, size) <= total_weight(weights, size)
     }
-  } by {
-    weighs_no_more(weights, nodes, size)
   }
 }
 
@@ -165,6 +161,5 @@ proof fn traffic_is_right(tree: Tree, weights: [Int]?, totals: Folded<Int>) {
   } by {
     multiplies_sides(tree, weights, link, size)
     weighs_no_more(weights, side_of(tree, link, tree.links[link].0), size)
-    weighs_no_more(weights, side_of(tree, link, tree.links[link].1), size)
   }
 }
