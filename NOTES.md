@@ -12,11 +12,12 @@ The spec is a short brief, so these were decided without its owner.
 2. On the same terms, each side of a link is what I'd get by cutting the link and folding that part, rooted at the link's end.
 3. My functions are called a number of times that's linear in the number of nodes, even when one node has thousands of neighbors.
 4. Input with a loop or a disconnected part is refused, and every real tree is accepted.
-5. The rebuilt tree has the root that I asked for, and exactly the links that I gave.
-6. A ready-made fold gives me exact numbers, or else it fails. It never gives a wrong one.
+5. The rebuilt tree has the root that I asked for, and exactly the links that I gave. Its `children` and `order` have each node in its place, once.
+6. A ready-made fold gives me exact numbers, or else it fails. It never gives a wrong one, and only fails for a negative amount, or for an answer or a total weight that doesn't fit in an Int.
 
 ## Other rules
 - Input with several faults is refused for the first of these: no nodes, a link to a node that doesn't exist, a loop, a disconnected part.
+- A negative length is reported before a negative weight, and either before a number that's too large.
 - A link from a node to itself is a loop, and so is a second link between the same two nodes.
 - The order in which the three functions are called isn't promised, and nor is the order in which branches are combined.
 - A node counts as being 0 away from itself, so it can be its own farthest node if it's alone or all lengths are 0.

@@ -44,7 +44,7 @@ Lengths and weights are Ints, and are all 1 if you leave them out. A negative on
 ## Writing a fold
 A fold has two types, written `fold<Answer, Branch>`, which are often the same.
 - `cross(answer, crossing)` carries a part's answer over link `crossing.link`, from node `crossing.from` to node `crossing.to`, and returns a branch. The two directions can differ.
-- `combine(a, b)` merges branches of one node. It needs no inverse and no neutral value, so `max` will do. **It has to ignore order and grouping,** and nothing checks that it does. A sum of floats only nearly does, so its last bits may differ from a separate fold's.
+- `combine(a, b)` merges branches of one node. It needs no inverse and no neutral value, so `max` will do. **It has to ignore order and grouping.** A sum of floats only nearly does, so its last bits may differ from a separate fold's.
 - `finish(node, branches)` returns the answer at a node. `branches` is none if there aren't any.
 
 For a link `(a, b)`, `sides[link].0` is the fold of a's part with a as its root, once the link is cut, and `.1` is the same for b. If one of your functions fails, the fold stops and passes the failure on.
@@ -52,15 +52,35 @@ For a link `(a, b)`, `sides[link].0` is the fold of a's part with a as its root,
 With m links, there are 2m calls of `cross`, 3m + 1 of `finish` and at most 3m of `combine`, whatever the tree's shape. Nothing is recursive, so depth is no problem. A ready-made fold takes 0.1 to 0.3 s on a million nodes.
 
 ## What's proved
-These hold for every call that returns.
-- A tree that's accepted has the nodes and links that you gave, with no loop and no disconnected part.
-- If `combine` ignores order and grouping, each node's answer and both sides of each link equal a separate recursive fold (`separate_fold`, in terms.stet). That's proved for any three functions that have no effects, and that can't fail or panic on any arguments, with Ints and with a Text answer and a List branch. It doesn't cover a `+` that could overflow.
-- A fold that succeeds makes the number of calls given above.
-- A rebuilt tree has the root that you asked for. Every other node hangs from its parent by one of the tree's links, one level deeper, and no link is left out.
-- For Int and float scores, `rooted_at_lowest` picks the first node with the lowest.
+**Making a tree.** It's accepted exactly when it has at least one node, links only between its nodes, no loop and no disconnected part. It keeps the nodes and links that you gave, and a refusal names the first fault.
+
+**The ready-made folds.** Each gives exactly the numbers in the table above. The claims state those as sums and comparisons over the paths between nodes, with no fold in them. A call succeeds exactly when no amount is negative, and the answers and the total weight fit in an Int. A negative amount is refused by naming the first one.
+
+**A rebuilt tree.** It has the root that you asked for. Every other node hangs from its parent by one of the tree's links, one level deeper, and no link is left out. `children` has just the nodes that hang from a node, in order, and `order` has every node once, depth first. For Int and float scores, `rooted_at_lowest` rebuilds the tree around the first node with the lowest.
+
+None of those calls panics, given lists of the right size and a root that's a node.
+
+**A fold of your own,** when it returns:
+- If `combine` ignores order and grouping, each node's answer and both sides of each link equal a separate recursive fold (`separate_fold`, in terms.stet). Your functions may fail or panic. The separate fold is then made with *models* of them, which always return and agree with yours whenever yours do, as `+%` does with `+`. It's the model of `combine` that has to ignore order and grouping.
+- Whatever `combine` does, each answer counts every node exactly once, and each side counts just its own nodes.
+- It makes the number of calls given above.
+
+The first is proved for a copy of the example at the top of this page, for the demo's fold, for named functions that can fail, and for any functions with a Text answer and a List branch. A proof only covers the types that it's given, so for others, cite a lemma from laws.stet in a function of your own:
+
+| Lemma | What it shows |
+|-|-|
+| `equals_separate_folds` | The results equal separate folds. See `count_people` in demo/main.stet, and test/importer.sh. |
+| `counts_each_node_once` | If each function keeps a result right for a set of nodes, the answers are right for the whole tree. The ready-made folds are proved this way. |
+| `never_stops` | The fold doesn't fail, if no function fails on such results. |
+
+## What's checked as it runs
+A list of the wrong size, or a root that isn't a node, panics. Nothing checks that your `combine` ignores order and grouping, unless you prove it.
 
 ## What's only tested
-- That every real tree is accepted, and that a refusal names the right link or node. Every list of up to four links on up to five nodes is compared with a plain check, and larger trees are generated.
-- The three ready-made folds, against walking every path, and at the edge of overflow.
-- Folds whose functions could fail or overflow, and a rebuilt tree's `children` and `order`.
-- That no call panics on valid input. test/large.stet runs each on a million nodes, and prints its time.
+- Folds whose functions have effects, such as changing a variable. The claims about answers leave those out.
+- That a fold stops at the first failure and passes that one on, and so that an overflow is reported as `too_large`.
+- That `fold` has no panic of its own. That's only proved with the ready-made folds' functions.
+- Scores of other types, who wins if every score is a NaN, and the wording of each refusal.
+- Time. The proofs count calls of your functions, and not other work. test/large.stet runs each call on a million nodes, and prints how long it took.
+
+The tests also compare trees, folds and rebuilt trees with plain versions, which would catch a slip in the terms that the claims are written in.

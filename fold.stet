@@ -29,8 +29,10 @@ pub fn Tree.fold<Answer: Owned, Branch: Owned + Copy, E>(
     result.answers.size == @node_count and result.sides.size == @links.size
   }
 
+  // These two record the calls that were made. The lemmas in laws.stet say what follows from them.
   claim if succeeds { is_fold_of(self, result, cross, combine, finish) }
   claim if fails { fold_stops(self, cross, combine, finish) }
+
   claim if succeeds { call_cross.calls.size == 2 * @links.size }
   claim if succeeds { call_combine.calls.size <= 3 * @links.size }
   claim if succeeds { call_finish.calls.size == @node_count + 2 * @links.size }
