@@ -56,7 +56,7 @@ With m links, there are 2m calls of `cross`, 3m + 1 of `finish` and at most 3m o
 
 **The ready-made folds.** Each gives exactly the numbers in the table above. The claims state those as sums and comparisons over the paths between nodes, with no fold in them. A call succeeds exactly when no amount is negative, and the answers and the total weight fit in an Int. A negative amount is refused by naming the first one.
 
-**A rebuilt tree.** It has the root that you asked for. Every other node hangs from its parent by one of the tree's links, one level deeper, and no link is left out. `children` has just the nodes that hang from a node, in order, and `order` has every node once, depth first. For Int and float scores, `rooted_at_lowest` rebuilds the tree around the first node with the lowest.
+**A rebuilt tree.** It has the root that you asked for. Every other node hangs from its parent by one of the tree's links, one level deeper, and no link is left out. `children` has just the nodes that hang from a node, in order, and `order` has every node once, depth first. For Int and float scores, `rooted_at_lowest` rebuilds the tree around the first node with the lowest. A NaN never wins over a number, and node 0 wins if every score is a NaN.
 
 None of those calls panics, given lists of the right size and a root that's a node.
 
@@ -80,7 +80,7 @@ A list of the wrong size, or a root that isn't a node, panics. Nothing checks th
 - Folds whose functions have effects, such as changing a variable. The claims about answers leave those out.
 - That a fold stops at the first failure and passes that one on, and so that an overflow is reported as `too_large`.
 - That `fold` has no panic of its own. That's only proved with the ready-made folds' functions.
-- Scores of other types, who wins if every score is a NaN, and the wording of each refusal.
+- Scores of other types, and the wording of each refusal.
 - Time. The proofs count calls of your functions, and not other work. test/large.stet runs each call on a million nodes, and prints how long it took.
 
 The tests also compare trees, folds and rebuilt trees with plain versions, which would catch a slip in the terms that the claims are written in.

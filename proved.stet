@@ -71,3 +71,19 @@ fn checked_sum(a: Int, b: Int) -> Int { a.checked_add(b) else fail Stopped {} }
 fn checked_size(_node: Int, branches: Int?) -> Int { checked_sum(1, branches else 0) }
 fn wrapping_sum(a: Int, b: Int) -> Int { a +% b }
 fn wrapping_size(_node: Int, branches: Int?) -> Int { 1 +% (branches else 0) }
+
+// Floats need a proof of their own, since a NaN is neither above nor below any other score.
+pub fn rooted_at_lowest_float(tree: Tree, scores: [F64]) -> Rooted {
+  require scores.size == tree.node_count
+  claim every node, score in scores {
+    if not score.is_nan() {
+      scores[result.root] < score or (scores[result.root] == score and result.root <= node)
+    }
+  }
+
+  claim if scores.all(score => score.is_nan()) { result.root == 0 }
+  claim identical(result, tree.rooted_at(result.root))
+  claim never panics
+
+  tree.rooted_at_lowest(scores)
+}

@@ -51,6 +51,8 @@ test "a NaN doesn't win over a number" {
   nan = 0.0 / 0.0
   expect tree.rooted_at_lowest([nan, 2.0, 1.0]).root == 2
   expect tree.rooted_at_lowest([nan, nan, nan]).root == 0
+  expect tree.rooted_at_lowest([(0, nan), (2, 1.0), (1, 1.0)]).root == 2
+  expect tree.rooted_at_lowest([(3, nan), (2, nan), (1, nan)]).root == 0
 }
 
 test "a long path needs no deep stack" {
