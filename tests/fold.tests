@@ -83,25 +83,46 @@ test "the number of calls is linear, however wide or deep the tree is" {
 
 data Stopped { call: Int }
 
-fn count_call(edit calls: Int, last: Int) -> Int {
-  calls += 1
-  if calls == last { fail Stopped { call: calls } }
+// Closures can't share a variable, so the three functions number their calls through a port.
+port Counter {
+  next() -> Int
+}
+
+type Tally { calls: Int = 0 }
+
+Tally is Counter {
+  fn next(edit self) -> Int {
+    @calls += 1
+    @calls
+  }
+}
+
+fn fail_at(last: Int) -> Int {
+  call = Counter.next()
+  if call == last { fail Stopped { call } }
   0
 }
 
-test "the first failure of any of the three functions ends the fold" {
-  // This tree takes at least ten calls of each function.
-  tree = Tree(6, [(0, 1), (1, 2), (1, 3), (1, 4), (1, 5)])
-  last = each(1..=10)
-  (cross_at, combine_at, finish_at) = each((last, 0, 0), (0, last, 0), (0, 0, last))
-  var crossed = 0, combined = 0, finished = 0
-  expect tree.fold<Int, Int>(
-    (_, _) => count_call(edit crossed, cross_at),
-    (_, _) => count_call(edit combined, combine_at),
-    (_, _) => count_call(edit finished, finish_at),
-  ) fails Stopped { .. }
+fn fold_until(tree: Tree, edit tally: Tally, last: Int) {
+  with Counter = edit tally {
+    _ = tree.fold<Int, Int>(
+      (_, _) => fail_at(last),
+      (_, _) => fail_at(last),
+      (_, _) => fail_at(last),
+    )
+  }
+}
 
-  expect last == if cross_at > 0 { crossed } else if combine_at > 0 { combined } else { finished }
+test "whichever call fails, it's the last, and its failure is the fold's" {
+  tree = shuffled_tree(each(Shape.all), each(1, 2, 6, 12), 1)
+  var whole = Tally {}
+  fold_until(tree, edit whole, 0)
+  expect whole.calls >= tree.node_count
+  for last in 1..=whole.calls {
+    var tally = Tally {}
+    expect fold_until(tree, edit tally, last) fails Stopped { call: last }
+    expect tally.calls == last
+  }
 }
 
 test "a branch that's itself none still counts as a branch" {
