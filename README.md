@@ -65,7 +65,7 @@ None of those calls panics, given lists of the right size and a root that's a no
 - Whatever `combine` does, each answer counts every node exactly once, and each side counts just its own nodes.
 - It makes the number of calls given above.
 
-The first is proved for a copy of the example at the top of this page, for the demo's fold, for named functions that can fail, and for any functions with a Text answer and a List branch. A proof only covers the types that it's given, so for others, cite a lemma from laws.stet in a function of your own:
+The first is proved for a copy of the example at the top of this page, for the demo's fold, for functions that can fail, and for any functions with a Text answer and a List branch. A proof only covers the types that it's given, so for others, cite a lemma from laws.stet in a function of your own:
 
 | Lemma | What it shows |
 |-|-|
@@ -73,12 +73,14 @@ The first is proved for a copy of the example at the top of this page, for the d
 | `counts_each_node_once` | If each function keeps a result right for a set of nodes, the answers are right for the whole tree. The ready-made folds are proved this way. |
 | `never_stops` | The fold doesn't fail, if no function fails on such results. |
 
+**A fold whose function fails** stops there, and passes that failure on. It never fails otherwise. That's proved for one fold, `sizes` in proved.stet, all three of whose functions can fail.
+
 ## What's checked as it runs
 A list of the wrong size, or a root that isn't a node, panics. Nothing checks that your `combine` ignores order and grouping, unless you prove it.
 
 ## What's only tested
 - Folds whose functions have effects, such as changing a variable. The claims about answers leave those out.
-- That a fold stops at the first failure and passes that one on, and so that an overflow is reported as `too_large`.
+- That an overflow is reported as `too_large`, and not as another `MeasureError`.
 - That `fold` has no panic of its own. That's only proved with the ready-made folds' functions.
 - Scores of other types, and the wording of each refusal.
 - Time. The proofs count calls of your functions, and not other work. test/large.stet runs each call on a million nodes, and prints how long it took.

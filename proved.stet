@@ -1,7 +1,7 @@
 // This file is only here for its proofs, and the package's users can't import it.
 import ./reroot { Crossing, Folded, Rooted, Tree, are_separate_folds, equals_separate_folds }
 
-pub data Stopped {}
+pub data Stopped { at: Int }
 
 // The main rule, for any functions that may fail or panic, and any others that always return and
 // agree with them. A generic function is proved for the types that it's given. These two differ,
@@ -55,20 +55,51 @@ pub fn heights(tree: Tree) -> Folded<Int> {
   folded
 }
 
-// A fold with named functions that can fail, which counts the nodes.
-pub fn sizes(tree: Tree) -> Folded<Int> fails Stopped {
+// Counts the nodes. Each function can fail, at a link that's closed or a count that's over the
+// limit.
+pub fn sizes(tree: Tree, closed_link: Int?, limit: Int) -> Folded<Int> fails Stopped {
   claim if succeeds {
     are_separate_folds(tree, result, unchanged, wrapping_sum, wrapping_size)
   }
 
-  folded = tree.fold(unchanged, checked_sum, checked_size)
+  // It fails just when one of them does, with the same failure, and calls none of them after that.
+  claim fails == has_stopped()
+  claim if fails error {
+    checked_cross failed error or checked_sum failed error or checked_size failed error
+  }
+
+  claim before checked_cross { not has_stopped() }
+  claim before checked_sum { not has_stopped() }
+  claim before checked_size { not has_stopped() }
+
+  folded = tree.fold<Int, Int>(
+    (size, crossing) => checked_cross(size, crossing, closed_link),
+    (a, b) => checked_sum(a, b, limit),
+    (_, branches) => checked_size(branches, limit),
+  )
+
   proof equals_separate_folds(tree, folded, unchanged, wrapping_sum, wrapping_size)
   folded
 }
 
+spec fn has_stopped() -> Bool {
+  checked_cross failed or checked_sum failed or checked_size failed
+}
+
+fn checked_cross(size: Int, crossing: Crossing, closed_link: Int?) -> Int {
+  if crossing.link == closed_link { fail Stopped { at: crossing.link } }
+  size
+}
+
+fn checked_sum(a: Int, b: Int, limit: Int) -> Int { at_most(a + b, limit) }
+fn checked_size(branches: Int?, limit: Int) -> Int { at_most(1 + (branches else 0), limit) }
+
+fn at_most(size: Int, limit: Int) -> Int {
+  if size > limit { fail Stopped { at: size } }
+  size
+}
+
 fn unchanged(size: Int, _crossing: Crossing) -> Int { size }
-fn checked_sum(a: Int, b: Int) -> Int { a.checked_add(b) else fail Stopped {} }
-fn checked_size(_node: Int, branches: Int?) -> Int { checked_sum(1, branches else 0) }
 fn wrapping_sum(a: Int, b: Int) -> Int { a +% b }
 fn wrapping_size(_node: Int, branches: Int?) -> Int { 1 +% (branches else 0) }
 
