@@ -75,13 +75,14 @@ The first is proved for a copy of the example at the top of this page, for the d
 
 **A fold whose function fails** stops there, and passes that failure on. It never fails otherwise. That's proved for one fold, `sizes` in proved.stet, all three of whose functions can fail.
 
+**`fold` itself** never panics or runs forever, unless one of your functions does. That's proved for any functions with a Text answer and a List branch. For others, write `claim never panics` on the function that calls it.
+
 ## What's checked as it runs
 A list of the wrong size, or a root that isn't a node, panics. Nothing checks that your `combine` ignores order and grouping, unless you prove it.
 
 ## What's only tested
 - Folds whose functions have effects, such as changing a variable. The claims about answers leave those out.
 - That an overflow is reported as `too_large`, and not as another `MeasureError`.
-- That `fold` has no panic of its own. That's only proved with the ready-made folds' functions.
 - Scores of other types, and the wording of each refusal.
 - Time. The proofs count calls of your functions, and not other work. test/large.stet runs each call on a million nodes, and prints how long it took.
 

@@ -20,6 +20,10 @@ pub fn fold_texts(
     and reroot.ignores_order_and_grouping(_combine)
   claim if succeeds and are_lawful { are_separate_folds(tree, result, _cross, _combine, _finish) }
 
+  // These two are about the fold's own code, whether or not the functions are lawful.
+  claim never panics
+  claim terminates
+
   folded = tree.fold(cross, combine, finish)
   proof if are_lawful {
     reroot.models_stand_in(tree, folded, cross, combine, finish, _cross, _combine, _finish)
