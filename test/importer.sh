@@ -1,6 +1,6 @@
 #!/bin/sh
-# Another project adds the package, and proves the main rule for named functions and a type of its
-# own. The package's proofs are made again there, with less assumed than they have here.
+# Another project adds the package, runs the README's example, and cites each lemma that the README
+# offers. The package's proofs are made again there, with less assumed than they have here.
 set -eu
 
 package=$PWD
@@ -11,8 +11,16 @@ stet new app tool empty
 cd app
 stet add "$package" local/reroot
 
+sed -n '/^```stet$/,/^```$/p' "$package/README.md" | grep -v '^```' > src/main.stet
+stet run src/main.stet > printed
+diff - printed <<'END'
+[28, 16, 15, 21, 36], so the hub is 2
+[3, 2, 2, 3, 3]
+(0, 2)
+END
+
 cat > src/main.stet <<'END'
-import local/reroot { Crossing, Folded, Tree, are_separate_folds, equals_separate_folds }
+import local/reroot { Crossing, Folded, Marks, Tree, are_separate_folds, equals_separate_folds }
 
 data Shape { size: Int, height: Int }
 
@@ -52,9 +60,48 @@ fn first_total(tree: Tree) -> Int {
   tree.total_distances()[0]
 }
 
+data MetTwice {}
+
+fn unchanged(node: Int, _crossing: Crossing) -> Int { node }
+fn later(a: Int, b: Int) -> Int { if a == b { fail MetTwice {} } else { max(a, b) } }
+fn last_at(node: Int, below: Int?) -> Int { max(node, below else node) }
+
+spec fn is_last(tree: Tree, nodes: Marks, last: Int) -> Bool {
+  0 <= last < tree.node_count
+    and nodes.has(last)
+    and every other in 0..tree.node_count { other <= last or not nodes.has(other) }
+}
+
+// No node is met twice, so this can't fail, and the last node is found from every root.
+fn last_nodes(tree: Tree) -> Folded<Int> fails MetTwice {
+  claim succeeds and every last in result.answers { last == tree.node_count - 1 }
+  claim never panics
+
+  proof reroot.never_stops(
+    tree,
+    unchanged,
+    later,
+    last_at,
+    (_, nodes, last) => is_last(tree, nodes, last),
+    (_, nodes, last) => is_last(tree, nodes, last),
+  )
+  folded = tree.fold(unchanged, later, last_at)
+  proof reroot.counts_each_node_once(
+    tree,
+    folded,
+    unchanged,
+    later,
+    last_at,
+    (_, nodes, last) => is_last(tree, nodes, last),
+    (_, nodes, last) => is_last(tree, nodes, last),
+  )
+  prove reroot.all_nodes(tree).has(tree.node_count - 1)
+  folded
+}
+
 fn main() {
   tree = Tree(3, [(0, 1), (1, 2)])
-  Console.print("{shapes(tree).answers} {first_total(tree)}")
+  Console.print("{shapes(tree).answers} {first_total(tree)} {last_nodes(tree).answers}")
 }
 END
 stet prove --thorough
