@@ -49,6 +49,9 @@ fn run(shape: Shape, node_count: Int) {
   check("its farthest node is the deepest", farthest[rooted.root].distance == depths.max())
   check("each path is counted from both ends", exact_sum(totals) == 2 * exact_sum(traffic))
 
+  missing = timed("refusing a stray node", () => fault_in(node_count + 1, links))
+  check("a last node with no link is found", missing == :disconnected(node_count))
+
   links.push(links[0])
   fault = timed("refusing a loop", () => fault_in(node_count, links))
   check("a repeated link is refused", fault == :has_loop(links.size - 1))
