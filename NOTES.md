@@ -6,6 +6,8 @@ The spec is a short brief, so these were decided without its owner.
 - **Who is the winner?** The node with the lowest score, on a score that the caller chooses. A tie goes to the lowest node number. The tree can also be rebuilt around any node that the caller names.
 - **What does a node with no branches get?** The spec names three functions and no neutral value, so `finish` gets `none` there.
 - **Is a tree with no nodes a tree?** No. It has no root and no winner, so it's refused.
+- **Should weights be refused if their total doesn't fit, even though every answer would?** They are. On two nodes with weights `[Int.max_value(), 1]`, `traffic` and `total_distances` fail with `too_large`, though no answer is above the largest Int. The alternative is to add weights up in 128 bits.
+- **Should a negative length or weight be refused?** It is, since it's usually a marker for "unknown". The alternative is to allow it, as for a link that pays a rebate. A partial total could then overflow where no answer does.
 
 ## Rules that must always hold
 1. If my combining function ignores order and grouping, each node's answer is what I'd get from a separate fold rooted there.

@@ -51,6 +51,8 @@ For a link `(a, b)`, `sides[link].0` is the fold of a's part with a as its root,
 
 With m links, there are 2m calls of `cross`, 3m + 1 of `finish` and at most 3m of `combine`, whatever the tree's shape. Nothing is recursive, so depth is no problem. A ready-made fold takes 0.1 to 0.3 s on a million nodes.
 
+**Keep branches small.** The fold keeps a partial combination at each link, so a branch that grows as it's combined takes quadratic time and memory. A list with an Int for each neighbor takes about 800 MB at a node that has 10,000.
+
 ## What's proved
 **Making a tree.** It's accepted exactly when it has at least one node, links only between its nodes, no loop and no disconnected part. It keeps the nodes and links that you gave, and a refusal names the first fault.
 
@@ -70,7 +72,7 @@ The first is proved for a copy of the example at the top of this page, for the d
 | Lemma | What it shows |
 |-|-|
 | `equals_separate_folds` | The results equal separate folds. See `count_people` in demo/main.stet, and test/importer.sh. |
-| `counts_each_node_once` | If each function keeps a result right for a set of nodes, the answers are right for the whole tree. The ready-made folds are proved this way. |
+| `counts_each_node_once` | If each function keeps a result right for a set of nodes, the answers are right for the whole tree. The ready-made folds are proved this way, as is `last_nodes` in test/importer.sh. |
 | `never_stops` | The fold doesn't fail, if no function fails on such results. |
 
 **A fold whose function fails** stops there, and passes that failure on. It never fails otherwise. That's proved for one fold, `sizes` in proved.stet, all three of whose functions can fail.
