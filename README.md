@@ -79,8 +79,6 @@ The first is proved for a copy of the example at the top of this page, for the d
 
 **`fold` itself** never panics or runs forever, unless one of your functions does. That's proved for any functions with a Text answer and a List branch. For others, write `claim never panics` on the function that calls it.
 
-**Linear time.** Each ready-made fold takes at most 20 steps for each node, whatever the tree's shape, and so does `sizes`. A step is roughly one pass of a loop.
-
 ## What's checked as it runs
 A list of the wrong size, or a root that isn't a node, panics. Nothing checks that your `combine` ignores order and grouping, unless you prove it.
 
@@ -88,6 +86,6 @@ A list of the wrong size, or a root that isn't a node, panics. Nothing checks th
 - Folds whose functions have effects, such as changing a variable. The claims about answers leave those out.
 - That an overflow is reported as `too_large`, and not as another `MeasureError`.
 - Scores of other types, and the wording of each refusal.
-- The time that it takes to make, refuse or rebuild a tree. test/large.stet runs each call on a million nodes, and prints how long it took.
+- Time. The proofs count calls of your functions, and not other work. test/large.stet runs each call on a million nodes, and prints how long it took.
 
 The tests also compare trees, folds and rebuilt trees with plain versions, which would catch a slip in the terms that the claims are written in.

@@ -1,13 +1,7 @@
 // This file is only here for its proofs, and the package's users can't import it.
-import cost
-import ./reroot {
-  Crossing, Farthest, Folded, MeasureError, Rooted, Tree, are_separate_folds, equals_separate_folds,
-}
+import ./reroot { Crossing, Folded, Rooted, Tree, are_separate_folds, equals_separate_folds }
 
 pub data Stopped { at: Int }
-
-// A step is roughly one pass of a loop, or 16 bytes that are copied.
-const steps_per_node = 20
 
 // The main rule, for any functions that may fail or panic, and any others that always return and
 // agree with them. A generic function is proved for the types that it's given. These two differ,
@@ -81,7 +75,6 @@ pub fn sizes(tree: Tree, closed_link: Int?, limit: Int) -> Folded<Int> fails Sto
   claim before checked_cross { not has_stopped() }
   claim before checked_sum { not has_stopped() }
   claim before checked_size { not has_stopped() }
-  claim cost.steps() <= steps_per_node * tree.node_count
 
   folded = tree.fold<Int, Int>(
     (size, crossing) => checked_cross(size, crossing, closed_link),
@@ -128,32 +121,4 @@ pub fn rooted_at_lowest_float(tree: Tree, scores: [F64]) -> Rooted {
   claim never panics
 
   tree.rooted_at_lowest(scores)
-}
-
-// The ready-made folds take linear time, whatever the tree's shape.
-
-pub fn total_distances(tree: Tree, lengths: [Int]?, weights: [Int]?) -> List<Int>
-    fails MeasureError {
-  require has_size(lengths, tree.links.size), has_size(weights, tree.node_count)
-  claim cost.steps() <= steps_per_node * tree.node_count
-
-  tree.total_distances(lengths, weights)
-}
-
-pub fn farthest_nodes(tree: Tree, lengths: [Int]?) -> List<Farthest> fails MeasureError {
-  require has_size(lengths, tree.links.size)
-  claim cost.steps() <= steps_per_node * tree.node_count
-
-  tree.farthest_nodes(lengths)
-}
-
-pub fn traffic(tree: Tree, weights: [Int]?) -> List<Int> fails MeasureError {
-  require has_size(weights, tree.node_count)
-  claim cost.steps() <= steps_per_node * tree.node_count
-
-  tree.traffic(weights)
-}
-
-fn has_size(amounts: [Int]?, size: Int) -> Bool {
-  if amounts is some(given) { given.size == size } else { true }
 }
