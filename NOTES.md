@@ -1,13 +1,7 @@
 # Notes
 
 ## Open questions
-The spec is a short brief, so these were decided without its owner.
-- **What is the traffic across a link?** Here it's the number of pairs of nodes whose path uses the link, with each pair counted once. If nodes have weights, a pair counts as the product of its two.
-- **Who is the winner?** The node with the lowest score, on a score that the caller chooses. A tie goes to the lowest node number. The tree can also be rebuilt around any node that the caller names.
-- **What does a node with no branches get?** The spec names three functions and no neutral value, so `finish` gets `none` there.
-- **Is a tree with no nodes a tree?** No. It has no root and no winner, so it's refused.
-- **Should weights be refused if their total doesn't fit, even though every answer would?** They are. On two nodes with weights `[Int.max_value(), 1]`, `traffic` and `total_distances` fail with `too_large`, though no answer is above the largest Int. The alternative is to add weights up in 128 bits.
-- **Should a negative length or weight be refused?** It is, since it's usually a marker for "unknown". The alternative is to allow it, as for a link that pays a rebate. A partial total could then overflow where no answer does.
+None.
 
 ## Rules that must always hold
 1. If my combining function ignores order and grouping, each node's answer is what I'd get from a separate fold rooted there.
@@ -16,8 +10,17 @@ The spec is a short brief, so these were decided without its owner.
 4. Input with a loop or a disconnected part is refused, and every real tree is accepted.
 5. The rebuilt tree has the root that I asked for, and exactly the links that I gave. Its `children` and `order` have each node in its place, once.
 6. A ready-made fold gives me exact numbers, or else it fails. It never gives a wrong one, and only fails for a negative amount, or for an answer or a total weight that doesn't fit in an Int.
+7. Every node is served by a nearest hub, and every node along its route is served by that same hub, so each hub's area is one connected piece.
+8. A plan builds only at allowed sites, keeps to my limit or budget, and states its true longest journey. No other plan beats it.
+9. Serving and planning give me exact numbers, or else fail for the first of these that applies: a negative length, a negative weight, a negative limit or budget, no hub, a node that's out of reach, and a number in the answer (or, for serving, a total weight) that doesn't fit in an Int. A distance that's no part of the answer never causes a failure.
 
 ## Other rules
+- The traffic across a link is the number of pairs of nodes whose path uses it, with each pair counted once. If nodes have weights, a pair counts as the product of its two.
+- The winner is the node with the lowest score, on a score that the caller chooses. A tie goes to the lowest node number. The tree can also be rebuilt around any node that the caller names.
+- For a node with no branches, `finish` gets `none`.
+- A tree with no nodes is refused.
+- A negative length or weight is refused, since it's usually a marker for "unknown".
+- `total_distances`, `traffic` and `serve` refuse weights whose total doesn't fit in an Int, even if every answer would, as with `[Int.max_value(), 1]` on two nodes. A plan only asks whether each weight is above 0, so it accepts them.
 - Input with several faults is refused for the first of these: no nodes, a link to a node that doesn't exist, a loop, a disconnected part.
 - A negative length is reported before a negative weight, and either before a number that's too large.
 - A link from a node to itself is a loop, and so is a second link between the same two nodes.
@@ -25,3 +28,7 @@ The spec is a short brief, so these were decided without its owner.
 - A node counts as being 0 away from itself, so it can be its own farthest node if it's alone or all lengths are 0.
 - A score that holds a NaN never wins, unless they all do. Then node 0 wins.
 - A rebuilt tree lists each node's children in order of their numbers.
+- A hub is a node like any other, so one that's 0 away from a lower hub is served by that hub. It's still listed, and serves a weight of 0.
+- Serving gives a journey for every node, so it fails if one doesn't fit, even at a node that doesn't count. A plan ignores such a node.
+- An empty list of sites allows none, which differs from leaving the list out.
+- A hub or site that isn't a node, or a list of the wrong size, panics even if the call would also have failed.
