@@ -1,6 +1,6 @@
 import random
 import reroot { Farthest, MeasureError, Tree }
-import ./shapes { Shape, SmallCount, shuffled_tree }
+import ./shapes { Shape, SmallCount, paths_from, shuffled_tree }
 
 // 0 - 1 - 2, with 3 also linked to 1.
 fn fork() -> Tree { Tree(4, [(0, 1), (1, 2), (3, 1)]) }
@@ -59,20 +59,6 @@ test "a total that only overflows where two branches meet is refused" {
   expect vee.total_distances([most - 1, 1], [0, 1, 1]) == [most, most, most]
   expect vee.traffic([0, most, 1]) fails :too_large
   expect vee.traffic([0, most - 1, 1]) == [most - 1, most - 1]
-}
-
-// The links on the path from one node to each of the others.
-fn paths_from(tree: Tree, start: Int) -> List<List<Int>> {
-  var paths = Map<Int, List<Int>>()
-  paths[start] = []
-  while paths.size < tree.node_count {
-    for link, (a, b) in tree.links {
-      if paths.has(a) and not paths.has(b) { paths[b] = paths[a] + [link] }
-      if paths.has(b) and not paths.has(a) { paths[a] = paths[b] + [link] }
-    }
-  }
-
-  List.filled_by(tree.node_count, node => paths[node])
 }
 
 test "each fold agrees with walking every path" (shape: Shape, count: SmallCount, seed: u64) {

@@ -19,10 +19,18 @@ test "a list panics unless it has one item for each link, or for each node" {
   expect panics(() => tree.total_distances(weights: ones(size))) == (size != tree.node_count)
   expect panics(() => tree.traffic(ones(size))) == (size != tree.node_count)
   expect panics(() => tree.rooted_at_lowest(ones(size))) == (size != tree.node_count)
+  expect panics(() => tree.serve([0], ones(size))) == (size != tree.links.size)
+  expect panics(() => tree.serve([0], weights: ones(size))) == (size != tree.node_count)
 }
 
 test "a root panics unless it's a node" {
   root = each(Int.min_value(), -1, 0, 2, 3, Int.max_value())
   tree = Tree(3, [(0, 1), (1, 2)])
   expect panics(() => tree.rooted_at(root)) == not (0 <= root < 3)
+}
+
+test "a hub panics unless it's a node" {
+  node = each(Int.min_value(), -1, 0, 2, 3, Int.max_value())
+  tree = Tree(3, [(0, 1), (1, 2)])
+  expect panics(() => tree.serve([1, node])) == not (0 <= node < 3)
 }

@@ -1,0 +1,149 @@
+// Serves each node from the nearest of several hubs.
+
+part of reroot
+
+// Serving and planning also fail with a MeasureError, for a negative length or weight, or a number
+// that's too large.
+pub type HubError = no_hub  // There's no hub to go to.
+
+HubError is Shown {
+  fn text(self) -> Text {
+    match self {
+      :no_hub => "there's no hub to go to"
+    }
+  }
+}
+
+pub data Service {
+  routes: List<Route>,      // For each node, whether or not it counts.
+  areas: List<Area>,        // For each hub, in order of number.
+  link_weights: List<Int>,  // For each link, the total weight of the nodes whose routes cross it.
+  total_journey: Int,       // The sum of each journey times its node's weight.
+  // The first counting node that has the longest journey, or none if no node counts.
+  worst_served: Int?,
+}
+
+// How a node gets to its hub.
+pub data Route {
+  hub: Int,
+  journey: Int,
+  first_link: Size? = none,  // It's none if the node is its own hub.
+}
+
+// A hub, and the total weight of the nodes that it serves.
+pub data Area { hub: Int, weight: Int }
+
+// Sends each node to its nearest hub, or to the lowest of those in a tie. A node counts if its
+// weight is above 0. Order and repeats in `hubs` make no difference.
+pub fn Tree.serve(self, hubs: [Int], lengths: [Int]? = none, weights: [Int]? = none) -> Service
+    fails MeasureError | HubError {
+  require are_nodes(hubs, @node_count)
+  require has_size(lengths, @links.size), has_size(weights, @node_count)
+
+  check_lengths(lengths)
+  check_weights(weights)
+  if hubs.is_empty() { fail HubError.no_hub }
+  check_total(weights, @node_count)
+
+  is_hub = marked(hubs, @node_count)
+  routes = @nearest(is_hub, lengths).map(route => route else fail MeasureError.too_large)
+  served = @weigh_areas(routes, weights)
+  areas = list_areas(is_hub, routes, served.answers)
+  link_weights =
+    List.filled_by(@links.size, link => carried(routes, link, @links[link], served.sides[link]))
+
+  total_journey = add_journeys(routes, weights)
+  worst_served = find_worst_served(routes, weights)
+  Service { routes, areas, link_weights, total_journey, worst_served }
+}
+
+fn are_nodes(nodes: [Int], node_count: Int) -> Bool { nodes.all(node => 0 <= node < node_count) }
+
+fn marked(nodes: [Int], node_count: Size) -> List<Bool> {
+  var is_marked = List.filled(node_count, false)
+  for node in nodes { is_marked[node] = true }
+  is_marked
+}
+
+fn check_total(weights: [Int]?, node_count: Size) {
+  var total = 0
+  for node in 0..node_count { total = add(total, amount(weights, node)) }
+}
+
+// Each node's route to its nearest hub, or none if no hub's distance fits in an Int. A route that
+// grows too long is dropped, and isn't a failure, since a nearer hub may still turn up.
+fn Tree.nearest(self, is_hub: [Bool], lengths: [Int]?) -> List<Route?> {
+  routes = @fold<Route?, Route?>(
+    (route, crossing) => extended(route, crossing.link, amount(lengths, crossing.link)),
+    nearer,
+    (node, branches) => nearest_at(is_hub, node, branches else none),
+  )
+
+  routes.answers
+}
+
+fn extended(route: Route?, link: Size, length: Int) -> Route? {
+  Route { hub, journey, .. } = try route
+  Route { hub, journey: try journey.checked_add(length), first_link: link }
+}
+
+fn nearer(first: Route?, second: Route?) -> Route? {
+  a = first else return second
+  b = second else return first
+  if a.journey < b.journey or (a.journey == b.journey and a.hub < b.hub) { a } else { b }
+}
+
+// Even a hub has to compare, since a lower one may be 0 away.
+fn nearest_at(is_hub: [Bool], node: Int, onward: Route?) -> Route? {
+  if is_hub[node] { nearer(Route { hub: node, journey: 0 }, onward) } else { onward }
+}
+
+// From each root, the weight of the nodes that share its hub. An area is one connected piece, so
+// none of them is beyond a link that leaves it.
+fn Tree.weigh_areas(self, routes: [Route], weights: [Int]?) -> Folded<Int> {
+  @fold<Int, Int>(
+    (weight, crossing) => within_area(routes, weight, crossing),
+    add,
+    (node, branches) => with_weight(weights, node, branches),
+  )
+}
+
+fn within_area(routes: [Route], weight: Int, crossing: Crossing) -> Int {
+  if routes[crossing.from].hub == routes[crossing.to].hub { weight } else { 0 }
+}
+
+fn list_areas(is_hub: [Bool], routes: [Route], area_weights: [Int]) -> List<Area> {
+  var areas = List<Area>()
+  for hub, route in routes {
+    if is_hub[hub] {
+      areas.push(Area { hub, weight: if route.hub == hub { area_weights[hub] } else { 0 } })
+    }
+  }
+
+  areas
+}
+
+// If one end's route starts with this link, it carries all of the area that's on that end's side.
+fn carried(routes: [Route], link: Int, ends: (Int, Int), sides: (Int, Int)) -> Int {
+  if routes[ends.0].first_link == link { return sides.0 }
+  if routes[ends.1].first_link == link { sides.1 } else { 0 }
+}
+
+fn add_journeys(routes: [Route], weights: [Int]?) -> Int {
+  var total = 0
+  for node, route in routes {
+    total = add(total, multiply(amount(weights, node), route.journey))
+  }
+
+  total
+}
+
+fn find_worst_served(routes: [Route], weights: [Int]?) -> Int? {
+  var worst: Int? = none
+  for node, route in routes {
+    is_worse = if worst is some(other) { route.journey > routes[other].journey } else { true }
+    if is_worse and amount(weights, node) > 0 { worst = node }
+  }
+
+  worst
+}
