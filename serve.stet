@@ -4,12 +4,17 @@ part of reroot
 
 // Serving and planning also fail with a MeasureError, for a negative length or weight, or a number
 // that's too large.
-pub type HubError = no_hub  // There's no hub to go to.
+pub type HubError =
+  | negative_limit
+  | no_hub             // There's no hub to go to.
+  | out_of_reach(Int)  // The first counting node with no open hub or allowed site within the limit.
 
 HubError is Shown {
   fn text(self) -> Text {
     match self {
+      :negative_limit => "the limit is negative"
       :no_hub => "there's no hub to go to"
+      :out_of_reach(node) => "node {node} has no open hub or allowed site within the limit"
     }
   }
 }

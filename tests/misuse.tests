@@ -21,6 +21,8 @@ test "a list panics unless it has one item for each link, or for each node" {
   expect panics(() => tree.rooted_at_lowest(ones(size))) == (size != tree.node_count)
   expect panics(() => tree.serve([0], ones(size))) == (size != tree.links.size)
   expect panics(() => tree.serve([0], weights: ones(size))) == (size != tree.node_count)
+  expect panics(() => tree.plan_for_limit(1, ones(size))) == (size != tree.links.size)
+  expect panics(() => tree.plan_for_limit(1, weights: ones(size))) == (size != tree.node_count)
 }
 
 test "a root panics unless it's a node" {
@@ -29,8 +31,17 @@ test "a root panics unless it's a node" {
   expect panics(() => tree.rooted_at(root)) == not (0 <= root < 3)
 }
 
-test "a hub panics unless it's a node" {
+test "a hub or a site panics unless it's a node" {
   node = each(Int.min_value(), -1, 0, 2, 3, Int.max_value())
   tree = Tree(3, [(0, 1), (1, 2)])
   expect panics(() => tree.serve([1, node])) == not (0 <= node < 3)
+  expect panics(() => tree.plan_for_limit(1, open: [1, node])) == not (0 <= node < 3)
+  expect panics(() => tree.plan_for_limit(1, sites: [1, node])) == not (0 <= node < 3)
+}
+
+test "a mistake panics even if the call would have failed" {
+  tree = Tree(2, [(0, 1)])
+  expect panics(() => tree.serve([2], [-1]))
+  expect panics(() => tree.serve([], [1, 1]))
+  expect panics(() => tree.plan_for_limit(-1, sites: [2]))
 }

@@ -1,0 +1,143 @@
+// Chooses where to build new hubs. One pass finds the fewest that keep to a given limit, and a
+// binary search over limits finds the least one that so many hubs can keep to.
+
+part of reroot
+
+pub data Plan {
+  new_hubs: List<Int>,  // In order of number.
+  // The longest journey of a counting node to an open or new hub, or 0 if no node counts.
+  longest_journey: Int,
+}
+
+// The fewest new hubs that bring each counting node within `limit` of a hub. Among those plans, it
+// gives one whose longest journey is least.
+//
+// A node counts if its weight is above 0. The hubs in `open` stay, and cost nothing. New ones can
+// only be built at `sites`, which is every node if it's left out.
+pub fn Tree.plan_for_limit(
+  self,
+  limit: Int,
+  lengths: [Int]? = none,
+  weights: [Int]? = none,
+  open: [Int] = [],
+  sites: [Int]? = none,
+) -> Plan fails MeasureError | HubError {
+  require has_size(lengths, @links.size), has_size(weights, @node_count)
+  require are_nodes(open, @node_count), are_nodes(sites else [], @node_count)
+
+  check_lengths(lengths)
+  check_weights(weights)
+  if limit < 0 { fail HubError.negative_limit }
+
+  places = @survey(lengths, weights, open, sites)
+  if first_out_of_reach(places, limit) is some(node) { fail HubError.out_of_reach(node) }
+  hubs = @fewest_hubs(lengths, places, limit)
+  @tighten(lengths, places, hubs.size, Plan { new_hubs: hubs, longest_journey: limit })
+}
+
+// What a plan needs to know about a node. A distance is none if there's nothing to go to, or if it
+// doesn't fit in an Int, which puts it beyond any limit.
+data Place {
+  counts: Bool,
+  to_open: Int?,  // The distance to the nearest open hub.
+  to_site: Int?,  // The distance to the nearest allowed site,
+  site: Int?,     // and which that is.
+}
+
+fn Tree.survey(self, lengths: [Int]?, weights: [Int]?, open: [Int], sites: [Int]?) -> List<Place> {
+  is_site = if sites is some(given) {
+    marked(given, @node_count)
+  } else {
+    List.filled(@node_count, true)
+  }
+
+  to_open = @nearest(marked(open, @node_count), lengths)
+  to_site = @nearest(is_site, lengths)
+  List.filled_by(@node_count, node => Place {
+    counts: amount(weights, node) > 0,
+    to_open: to_open[node]?.journey,
+    to_site: to_site[node]?.journey,
+    site: to_site[node]?.hub,
+  })
+}
+
+fn is_within(distance: Int?, limit: Int) -> Bool { distance is some(known) and known <= limit }
+
+fn Place.needs_hub(self, limit: Int) -> Bool { @counts and not is_within(@to_open, limit) }
+
+fn first_out_of_reach(places: [Place], limit: Int) -> Int? {
+  places.find_where(place => place.needs_hub(limit) and not is_within(place.to_site, limit))
+}
+
+// What the inward pass has gathered at a node, from itself and the nodes behind it.
+data Demand {
+  // How much farther than here the nodes that are still waiting for a hub can all go.
+  slack: Int? = none,
+  to_hub: Int? = none,  // The distance to the nearest of the hubs that were built for them.
+}
+
+// The fewest new hubs that keep to a limit at which no node is out of reach.
+//
+// Going inward, it puts off building for as long as the waiting nodes could still reach a site by
+// way of the next node. When they can't, it builds at the site that's nearest to where they've got
+// to. That serves them all, and no site that could is nearer to the rest of the tree.
+fn Tree.fewest_hubs(self, lengths: [Int]?, places: [Place], limit: Int) -> List<Int> {
+  var hubs = List<Int>()
+  var demands =
+    places.map(place => Demand { slack: if place.needs_hub(limit) { limit } else { none } })
+  for Crossing { link, from, to } in @inward {
+    length = amount(lengths, link)
+    var to_hub = demands[from].to_hub
+    if demands[from].unmet() is some(slack) {
+      if is_within(places[to].to_site, slack - length) {
+        demands[to].slack = least(demands[to].slack, slack - length)
+      } else {
+        hubs.push(places[from].nearest_site())
+        to_hub = places[from].to_site
+      }
+    }
+
+    demands[to].to_hub = least(demands[to].to_hub, to_hub?.checked_add(length))
+  }
+
+  if demands[0].unmet() is not none { hubs.push(places[0].nearest_site()) }
+  hubs
+}
+
+// The slack of the waiting nodes, unless there are none or a hub is near enough for them all.
+fn Demand.unmet(self) -> Int? {
+  slack = try @slack
+  if is_within(@to_hub, slack) { none } else { slack }
+}
+
+fn Place.nearest_site(self) -> Int { @site else panic("nodes only wait where a site is in reach") }
+
+fn least(first: Int?, second: Int?) -> Int? {
+  a = first else return second
+  b = second else return first
+  min(a, b)
+}
+
+// Lowers a plan's limit as far as the budget allows. No plan keeps to one less, so the limit that
+// it ends with is the true longest journey. There are at most 63 passes.
+fn Tree.tighten(self, lengths: [Int]?, places: [Place], budget: Int, take start: Plan) -> Plan {
+  var best = start, lowest = 0
+  while lowest < best.longest_journey {
+    limit = lowest + (best.longest_journey - lowest) / 2
+    if @hubs_within(lengths, places, limit, budget) is some(hubs) {
+      best = Plan { new_hubs: hubs, longest_journey: limit }
+    } else {
+      lowest = limit + 1
+    }
+  }
+
+  best.new_hubs.sort()
+  best
+}
+
+// The fewest new hubs that keep to a limit, or none if that can't be done within the budget.
+fn Tree.hubs_within(self, lengths: [Int]?, places: [Place], limit: Int, budget: Int) -> List<Int>? {
+  if first_out_of_reach(places, limit) is not none { return none }
+  hubs = @fewest_hubs(lengths, places, limit)
+  if hubs.size <= budget { hubs } else { none }
+}
