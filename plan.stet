@@ -35,6 +35,34 @@ pub fn Tree.plan_for_limit(
   @tighten(lengths, places, hubs.size, Plan { new_hubs: hubs, longest_journey: limit })
 }
 
+// At most `budget` new hubs that make the longest journey least. Among those plans, it gives one
+// with the fewest. The other arguments are as for `plan_for_limit`.
+pub fn Tree.plan_for_budget(
+  self,
+  budget: Int,
+  lengths: [Int]? = none,
+  weights: [Int]? = none,
+  open: [Int] = [],
+  sites: [Int]? = none,
+) -> Plan fails MeasureError | HubError {
+  require has_size(lengths, @links.size), has_size(weights, @node_count)
+  require are_nodes(open, @node_count), are_nodes(sites else [], @node_count)
+
+  check_lengths(lengths)
+  check_weights(weights)
+  if budget < 0 { fail HubError.negative_budget }
+
+  places = @survey(lengths, weights, open, sites)
+  can_build = budget > 0 and sites?.size != 0
+  if open.is_empty() and not can_build and places.any(place => place.counts) {
+    fail HubError.no_hub
+  }
+
+  limit = Int.max_value()
+  hubs = @hubs_within(lengths, places, limit, budget) else fail MeasureError.too_large
+  @tighten(lengths, places, budget, Plan { new_hubs: hubs, longest_journey: limit })
+}
+
 // What a plan needs to know about a node. A distance is none if there's nothing to go to, or if it
 // doesn't fit in an Int, which puts it beyond any limit.
 data Place {

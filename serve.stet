@@ -6,13 +6,15 @@ part of reroot
 // that's too large.
 pub type HubError =
   | negative_limit
-  | no_hub             // There's no hub to go to.
+  | negative_budget
+  | no_hub             // There's no hub to go to, and none can be built.
   | out_of_reach(Int)  // The first counting node with no open hub or allowed site within the limit.
 
 HubError is Shown {
   fn text(self) -> Text {
     match self {
       :negative_limit => "the limit is negative"
+      :negative_budget => "the budget is negative"
       :no_hub => "there's no hub to go to"
       :out_of_reach(node) => "node {node} has no open hub or allowed site within the limit"
     }

@@ -23,6 +23,8 @@ test "a list panics unless it has one item for each link, or for each node" {
   expect panics(() => tree.serve([0], weights: ones(size))) == (size != tree.node_count)
   expect panics(() => tree.plan_for_limit(1, ones(size))) == (size != tree.links.size)
   expect panics(() => tree.plan_for_limit(1, weights: ones(size))) == (size != tree.node_count)
+  expect panics(() => tree.plan_for_budget(1, ones(size))) == (size != tree.links.size)
+  expect panics(() => tree.plan_for_budget(1, weights: ones(size))) == (size != tree.node_count)
 }
 
 test "a root panics unless it's a node" {
@@ -37,6 +39,8 @@ test "a hub or a site panics unless it's a node" {
   expect panics(() => tree.serve([1, node])) == not (0 <= node < 3)
   expect panics(() => tree.plan_for_limit(1, open: [1, node])) == not (0 <= node < 3)
   expect panics(() => tree.plan_for_limit(1, sites: [1, node])) == not (0 <= node < 3)
+  expect panics(() => tree.plan_for_budget(1, open: [1, node])) == not (0 <= node < 3)
+  expect panics(() => tree.plan_for_budget(1, sites: [1, node])) == not (0 <= node < 3)
 }
 
 test "a mistake panics even if the call would have failed" {
@@ -44,4 +48,5 @@ test "a mistake panics even if the call would have failed" {
   expect panics(() => tree.serve([2], [-1]))
   expect panics(() => tree.serve([], [1, 1]))
   expect panics(() => tree.plan_for_limit(-1, sites: [2]))
+  expect panics(() => tree.plan_for_budget(-1, open: [2]))
 }

@@ -47,6 +47,32 @@ test "no distance or weight is too large for a plan for a limit" {
   expect line(3).plan_for_limit(most, [most, most], [most, most, most]) == plan([1], most)
 }
 
+test "the valley is planned for a budget" {
+  expect valley().plan_for_budget(2, valley_km, valley_people) == plan([2, 5], 10)
+  expect valley().plan_for_budget(4, valley_km, valley_people) == plan([1, 2, 4, 5], 4)
+  expect valley().plan_for_budget(0, valley_km, valley_people, [0], [1, 2, 3, 4]) == plan([], 22)
+  expect valley().plan_for_budget(100, valley_km, valley_people, [0], [1, 2, 3, 4]) == plan([2], 12)
+  expect valley().plan_for_budget(0, valley_km, nobody) == plan([], 0)
+  expect line(6).plan_for_budget(2) == plan([1, 4], 1)
+}
+
+test "a plan for a budget fails for the first reason that applies" {
+  expect line(2).plan_for_budget(-1, [-1], [-1, 1]) fails :negative_length(0)
+  expect line(2).plan_for_budget(-1, [1], [1, -1]) fails :negative_weight(1)
+  expect line(2).plan_for_budget(each(-1, Int.min_value()), sites: []) fails :negative_budget
+  expect valley().plan_for_budget(0, valley_km, valley_people) fails :no_hub
+  expect line(4).plan_for_budget(1, [most, most, 1], sites: []) fails :no_hub
+  expect line(4).plan_for_budget(1, [most, most, 1]) fails :too_large
+  expect "{HubError.negative_budget}" == "the budget is negative"
+}
+
+test "only its longest journey can be too large for a plan for a budget" {
+  expect line(3).plan_for_budget(1, [most, most], [most, most, most]) == plan([1], most)
+  expect line(3).plan_for_budget(0, [most, most], [1, 1, 0], [0]) == plan([], most)
+  expect line(3).plan_for_budget(0, [most, 1], open: [0]) fails :too_large
+  expect line(3).plan_for_budget(most, [most, most]) == plan([0, 1, 2], 0)
+}
+
 // Few enough nodes to try every set of them.
 type TinyCount = Int where 1 <= it <= 9
 
@@ -110,6 +136,10 @@ fn Problem.for_limit(self, limit: Int) -> Plan {
   @tree.plan_for_limit(limit, @lengths, @weights, @open, @sites)
 }
 
+fn Problem.for_budget(self, budget: Int) -> Plan {
+  @tree.plan_for_budget(budget, @lengths, @weights, @open, @sites)
+}
+
 test "no choice of sites beats a plan for a limit" (shape: Shape, count: TinyCount, seed: u64) {
   problem = random_problem(shape, count, each(Scale.all), seed)
   scores = problem.every_score()
@@ -127,6 +157,22 @@ test "no choice of sites beats a plan for a limit" (shape: Shape, count: TinyCou
   }
 }
 
+test "no choice of sites beats a plan for a budget" (shape: Shape, count: TinyCount, seed: u64) {
+  problem = random_problem(shape, count, each(Scale.all), seed)
+  scores = problem.every_score()
+  for budget in 0..=count + 1 {
+    affordable = scores.filter(score => score.size <= budget)
+    best = affordable.min_by(score => (score.longest, score.size)) else panic("0 is affordable")
+    if best.longest == endless {
+      expect problem.for_budget(budget) fails :no_hub
+    } else if best.longest > most {
+      expect problem.for_budget(budget) fails :too_large
+    } else {
+      problem.expect_best(problem.for_budget(budget), best)
+    }
+  }
+}
+
 fn Problem.with_lists_jumbled(self) -> Problem {
   Problem { ..self, open: @open.reversed() + @open, sites: @allowed().reversed() + @allowed() }
 }
@@ -136,4 +182,5 @@ test "order and repeats make no difference" (shape: Shape, count: TinyCount, see
   jumbled = problem.with_lists_jumbled()
   limit = Int.of(problem.score(problem.allowed()).longest) else return
   expect jumbled.for_limit(limit) == problem.for_limit(limit)
+  expect jumbled.for_budget(2) == problem.for_budget(2)
 }
