@@ -1,7 +1,7 @@
 // Runs every call on large trees, checks answers that can be worked out another way, and prints
 // the times. An argument sets the number of nodes.
 import random
-import reroot { NotATree, Tree }
+import reroot { NotATree, Plan, Service, Tree }
 
 type Shape = path | star | bushy
 data WrongAnswer { check: Text }
@@ -49,12 +49,53 @@ fn run(shape: Shape, node_count: Int) {
   check("its farthest node is the deepest", farthest[rooted.root].distance == depths.max())
   check("each path is counted from both ends", exact_sum(totals) == 2 * exact_sum(traffic))
 
+  service = timed("serve, from one hub", () => tree.serve([rooted.root]))
+  check("one hub's journeys are the depths", service.routes.map(route => route.journey) == depths)
+  run_hubs(tree)
+
   missing = timed("refusing a stray node", () => fault_in(node_count + 1, links))
   check("a last node with no link is found", missing == :disconnected(node_count))
 
   links.push(links[0])
   fault = timed("refusing a loop", () => fault_in(node_count, links))
   check("a repeated link is refused", fault == :has_loop(links.size - 1))
+}
+
+// Every third node doesn't count, a few hubs are open, and half of the nodes are allowed sites.
+fn run_hubs(tree: Tree) {
+  var rng = random.new(2)
+  lengths = List.filled_by(tree.links.size, _ => rng.below(1_000_000))
+  weights = List.filled_by(tree.node_count, node => node % 3)
+  open = List.filled_by(10, _ => rng.below(tree.node_count))
+  sites = List.filled_by(tree.node_count.ceil_div(2), half => 2 * half)
+
+  service = timed("serve, from every site", () => tree.serve(sites, lengths, weights))
+  check("all the weight is served", service.areas.sum(area => area.weight) == weights.sum())
+  travel = List.filled_by(lengths.size, link => lengths[link] * service.link_weights[link])
+  check("the links carry every journey", travel.sum() == service.total_journey)
+
+  budget = tree.node_count / 100
+  plan = timed("plan_for_budget", () => tree.plan_for_budget(budget, lengths, weights, open, sites))
+  check("the plan keeps to its budget", plan.new_hubs.size <= budget)
+  check("its journey is true", is_longest(plan, tree.serve(open + plan.new_hubs, lengths, weights)))
+
+  limit = plan.longest_journey
+  same = timed("plan_for_limit", () => tree.plan_for_limit(limit, lengths, weights, open, sites))
+  check("that journey takes as many hubs", same.new_hubs.size == plan.new_hubs.size)
+  check("they can't do better", same.longest_journey == limit)
+
+  // This is the longest search: no limit is out of reach, and the answer is huge.
+  huge = lengths.map(length => length * 1_000_000)
+  center = timed("plan_for_limit, with no limit", () => tree.plan_for_limit(Int.max_value(), huge))
+  radius = tree.farthest_nodes(huge).map(far => far.distance).min()
+  check(
+    "one hub goes at the center",
+    center.new_hubs.size == 1 and center.longest_journey == radius,
+  )
+}
+
+fn is_longest(plan: Plan, service: Service) -> Bool {
+  plan.longest_journey == (service.worst_served.map(node => service.routes[node].journey) else 0)
 }
 
 fn fault_in(node_count: Int, links: [(Int, Int)]) -> NotATree? {
