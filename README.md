@@ -1,5 +1,5 @@
 # reroot
-Computes a fold over a tree as seen from every node at once, in linear time, along with the two sides of every link. Use it to choose a hub in a branching network, or whenever you'd otherwise run the same recursion from each possible root.
+Computes a fold over a tree as seen from every node at once, in linear time, along with the two sides of every link. Use it to choose a hub in a branching network, or whenever you'd otherwise run the same recursion from each possible root. It can also serve a network from several hubs, and plan where to build more.
 
 Add it with `stet add DIR local/reroot`, where DIR is this folder.
 
@@ -24,10 +24,21 @@ fn main() {
 
   Console.print("{heights.answers}")   // [3, 2, 2, 3, 3]
   Console.print("{heights.sides[0]}")  // (0, 2), at nodes 0 and 1 if their link is cut
+
+  // With a hub open at node 0, where should more go so that nobody travels more than 3?
+  plan = tree.plan_for_limit(3, lengths, open: [0])
+  Console.print("{plan.new_hubs}, with {plan.longest_journey}")  // [2, 4], with 2
+
+  // And if there's only money for one, at node 1 or node 3?
+  cheaper = tree.plan_for_budget(1, lengths, open: [0], sites: [1, 3])
+  Console.print("{cheaper.new_hubs}, with {cheaper.longest_journey}")  // [1], with 8
+
+  service = tree.serve([0, 2, 4], lengths)
+  Console.print("{service.routes.map(route => route.hub)}")  // [0, 2, 2, 2, 4]
 }
 ```
 
-Nodes are numbered from 0, and a link's number is its place in your list. Keep names and other data in your own lists, indexed by those numbers. demo/main.stet does that to place a clinic among some villages.
+Nodes are numbered from 0, and a link's number is its place in your list. Keep names and other data in your own lists, indexed by those numbers. demo/main.stet does that to place clinics among some villages.
 
 | Call | What it gives |
 |-|-|
@@ -38,8 +49,38 @@ Nodes are numbered from 0, and a link's number is its place in your list. Keep n
 | `traffic(weights)` | For each link, the number of pairs of nodes whose path uses it. A pair counts as the product of its weights. |
 | `rooted_at(node)` | The tree rebuilt around a node: each node's `parent()`, `up` link, `children` and `depth`, and a depth-first `order`. |
 | `rooted_at_lowest(scores)` | The same, around the node with the lowest score. |
+| `serve(hubs, lengths, weights)` | Each node's route to its nearest hub, and the weight that each hub serves and each link carries. |
+| `plan_for_limit(limit, lengths, weights, open, sites)` | The fewest new hubs that make the longest journey at most `limit`, and among those plans, one whose longest journey is least. |
+| `plan_for_budget(budget, lengths, weights, open, sites)` | At most `budget` new hubs that make the longest journey least, and among those plans, one with the fewest. |
 
-Lengths and weights are Ints, and are all 1 if you leave them out. A negative one fails with `MeasureError`, and so does an answer or a total weight that doesn't fit in an Int. Ties go to the lowest node number. Passing a list of the wrong size, or a root that isn't a node, panics.
+Lengths and weights are Ints, and are all 1 if you leave them out. A negative one fails with `MeasureError`, and so does an answer or (except in a plan) a total weight that doesn't fit in an Int. Ties between nodes go to the lowest number. Passing a list of the wrong size, or a root, hub or site that isn't a node, panics.
+
+## Several hubs
+A node *counts* if its weight is above 0. Its *journey* is its distance to the nearest hub. The *longest journey* is among the nodes that count, and is 0 if none does. Order and repeats in a list of hubs or sites make no difference.
+
+`serve` sends each node to its nearest hub, or the lowest of those in a tie. So a hub that's 0 away from a lower one is served by that one, and serves nobody.
+
+| Field of a `Service` | What it holds |
+|-|-|
+| `routes` | For every node, its `hub`, its `journey` and the `first_link` of its route, which is none if it's its own hub. |
+| `areas` | For each hub, in order of number, the `hub` and the total `weight` that it serves. |
+| `link_weights` | For each link, the total weight of the nodes whose routes cross it. |
+| `total_journey` | The sum of each journey times its node's weight. |
+| `worst_served` | The first counting node with the longest journey, or none if no node counts. |
+
+A `Plan` has the `new_hubs`, in order of number, and the `longest_journey` to an open or new hub. The hubs in `open` stay, cost nothing and needn't be allowed sites. New ones go only at `sites`, which is every node if you leave it out, and no node if it's empty. If plans tie, the same input always gives the same one.
+
+A call fails for the first of these that applies:
+
+| Failure | When |
+|-|-|
+| `MeasureError.negative_length(link)`, then `.negative_weight(node)` | An amount is below 0. It names the first. |
+| `HubError.negative_limit` or `.negative_budget` | The limit or the budget is below 0. |
+| `HubError.no_hub` | You serve from an empty list, or plan for a budget where a node counts and no hub is open or can be opened. |
+| `HubError.out_of_reach(node)` | A counting node has no open hub or allowed site within the limit. It names the first. |
+| `MeasureError.too_large` | A number in the answer doesn't fit in an Int or, for `serve`, the total weight doesn't. No other distance causes a failure. |
+
+Serving takes linear time, which is 0.2 to 0.3 s on a million nodes. A plan makes up to 64 linear passes, however many hubs it needs, and takes 0.2 to 2.5 s.
 
 ## Writing a fold
 A fold has two types, written `fold<Answer, Branch>`, which are often the same.
@@ -80,7 +121,7 @@ The first is proved for a copy of the example at the top of this page, for the d
 **`fold` itself** never panics or runs forever, unless one of your functions does. That's proved for any functions with a Text answer and a List branch. For others, write `claim never panics` on the function that calls it.
 
 ## What's checked as it runs
-A list of the wrong size, or a root that isn't a node, panics. Nothing checks that your `combine` ignores order and grouping, unless you prove it.
+A list of the wrong size, or a root, hub or site that isn't a node, panics. Nothing checks that your `combine` ignores order and grouping, unless you prove it.
 
 ## What's only tested
 - Folds whose functions have effects, such as changing a variable. The claims about answers leave those out.

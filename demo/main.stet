@@ -1,5 +1,6 @@
-// Chooses the village in a valley where a clinic would save people the most travel.
-import reroot { Crossing, Folded, Tree, are_separate_folds, equals_separate_folds }
+// Chooses the village in a valley where a clinic would save people the most travel, and then plans
+// more clinics beside one that's already open.
+import reroot { Crossing, Folded, Plan, Service, Tree, are_separate_folds, equals_separate_folds }
 
 data Village { name: Text, people: Int }
 data Road { ends: (Int, Int), km: Int }
@@ -55,6 +56,22 @@ fn wrapped_count(people: [Int], node: Int, branches: Int?) -> Int {
   (people.get(node) else 0) +% (branches else 0)
 }
 
+fn describe(plan: Plan) -> Text {
+  names = plan.new_hubs.map(hub => villages[hub].name).join(" and ")
+  "build in {names}, and the longest journey is {plan.longest_journey} km"
+}
+
+fn print_service(service: Service) {
+  for area in service.areas {
+    Console.print("The clinic in {villages[area.hub].name} serves {area.weight} people:")
+    for node, route in service.routes {
+      if route.hub == area.hub {
+        Console.print("  {villages[node].name}, {route.journey} km away")
+      }
+    }
+  }
+}
+
 fn main() {
   tree = Tree(villages.size, roads.map(road => road.ends))
   lengths = roads.map(road => road.km)
@@ -80,4 +97,13 @@ fn main() {
     (near, far) = counted.sides[link]
     Console.print("{villages[a].name}-{villages[b].name} joins {near} to {far}: {pairs} pairs")
   }
+
+  open = [0]         // Ash has a clinic already,
+  sites = [2, 3, 5]  // and there's land in Cross, Dale and Fell.
+  one_more = tree.plan_for_budget(1, lengths, people, open, sites)
+  Console.print("\nWith a clinic in Ash and money for one more, {describe(one_more)}.")
+
+  within_ten = tree.plan_for_limit(10, lengths, people, open, sites)
+  Console.print("To bring everyone within 10 km, {describe(within_ten)}.")
+  print_service(tree.serve(open + within_ten.new_hubs, lengths, people))
 }

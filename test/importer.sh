@@ -17,6 +17,9 @@ diff - printed <<'END'
 [28, 16, 15, 21, 36], so the hub is 2
 [3, 2, 2, 3, 3]
 (0, 2)
+[2, 4], with 2
+[1], with 8
+[0, 2, 2, 2, 4]
 END
 
 cat > src/main.stet <<'END'
