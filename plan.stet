@@ -73,6 +73,9 @@ data Place {
 }
 
 fn Tree.survey(self, lengths: [Int]?, weights: [Int]?, open: [Int], sites: [Int]?) -> List<Place> {
+  proved require has_size(lengths, @links.size) and has_no_negative(lengths)
+  proved require are_nodes(open, @node_count) and are_nodes(sites else [], @node_count)
+
   is_site = if sites is some(given) {
     marked(given, @node_count)
   } else {

@@ -46,6 +46,8 @@ pub fn Tree.serve(self, hubs: [Int], lengths: [Int]? = none, weights: [Int]? = n
     fails MeasureError | HubError {
   require are_nodes(hubs, @node_count)
   require has_size(lengths, @links.size), has_size(weights, @node_count)
+  claim if succeeds { are_routes(self, hubs, lengths, result.routes) }
+  claim if succeeds { stay_in_areas(self, result.routes) }
 
   check_lengths(lengths)
   check_weights(weights)
@@ -53,7 +55,9 @@ pub fn Tree.serve(self, hubs: [Int], lengths: [Int]? = none, weights: [Int]? = n
   check_total(weights, @node_count)
 
   is_hub = marked(hubs, @node_count)
-  routes = @nearest(is_hub, lengths).map(route => route else fail MeasureError.too_large)
+  routes = @routes_to(is_hub, lengths)
+  proof routes_are_right(self, hubs, is_hub, lengths, routes)
+  proof routes_stay_in_areas(self, hubs, lengths, routes)
   served = @weigh_areas(routes, weights)
   areas = list_areas(is_hub, routes, served.answers)
   link_weights =
@@ -67,8 +71,17 @@ pub fn Tree.serve(self, hubs: [Int], lengths: [Int]? = none, weights: [Int]? = n
 fn are_nodes(nodes: [Int], node_count: Int) -> Bool { nodes.all(node => 0 <= node < node_count) }
 
 fn marked(nodes: [Int], node_count: Size) -> List<Bool> {
+  proved require are_nodes(nodes, node_count)
+  claim result.size == node_count and every node, mark in result { mark == nodes.has(node) }
+
   var is_marked = List.filled(node_count, false)
-  for node in nodes { is_marked[node] = true }
+  for at, node in nodes {
+    invariant is_marked.size == node_count
+      and every other, mark in is_marked { mark == nodes[..at].has(other) }
+
+    is_marked[node] = true
+  }
+
   is_marked
 }
 
@@ -77,15 +90,31 @@ fn check_total(weights: [Int]?, node_count: Size) {
   for node in 0..node_count { total = add(total, amount(weights, node)) }
 }
 
+fn Tree.routes_to(self, is_hub: [Bool], lengths: [Int]?) -> List<Route> {
+  proved require is_hub.size == @node_count
+  proved require has_size(lengths, @links.size) and has_no_negative(lengths)
+  claim if succeeds {
+    result.size == @node_count
+      and every node, route in result { is_nearest(self, is_hub, lengths, node, route) }
+  }
+
+  @nearest(is_hub, lengths).map(route => route else fail MeasureError.too_large)
+}
+
 // Each node's route to its nearest hub, or none if no hub's distance fits in an Int. A route that
 // grows too long is dropped, and isn't a failure, since a nearer hub may still turn up.
 fn Tree.nearest(self, is_hub: [Bool], lengths: [Int]?) -> List<Route?> {
+  proved require is_hub.size == @node_count
+  proved require has_size(lengths, @links.size) and has_no_negative(lengths)
+  claim are_nearest(self, is_hub, lengths, result)
+
   routes = @fold<Route?, Route?>(
     (route, crossing) => extended(route, crossing.link, amount(lengths, crossing.link)),
     nearer,
     (node, branches) => nearest_at(is_hub, node, branches else none),
   )
 
+  proof nearest_are_right(self, is_hub, lengths, routes)
   routes.answers
 }
 

@@ -103,6 +103,13 @@ pub spec fn separates(links: [(Int, Int)], link: Int, a: Int, b: Int) -> Bool {
   is_on_first_side(links, link, a) != is_on_first_side(links, link, b)
 }
 
+// Whether a link is one of a node's own, and has another node beyond it.
+pub spec fn leads_to(links: [(Int, Int)], link: Int, node: Int, other: Int) -> Bool {
+  links.get(link) is some((a, b))
+    and (a == node or b == node)
+    and separates(links, link, node, other)
+}
+
 pub spec fn nodes_where(tree: Tree, is_wanted: fn(Int) -> Bool) -> Marks {
   Marks { is_marked: range_list(0, tree.node_count).map(is_wanted) }
 }
@@ -249,6 +256,55 @@ pub spec fn traffic_across(
 pub spec fn traffic_fits(tree: Tree, weights: [Int]?) -> Bool {
   fits(total_weight(weights, tree.node_count)) and every link in 0..tree.links.size {
     fits(traffic_across(tree.links, weights, link, tree.node_count))
+  }
+}
+
+// The same as `distance_between`, for proofs that needn't look at its sum.
+pub spec fn Tree.distance(self, lengths: [Int]?, a: Int, b: Int) -> Int {
+  opaque
+  distance_between(@links, lengths, a, b)
+}
+
+// Whether a route leads to this hub or a nearer one, or to a lower one that's as near.
+pub spec fn is_as_good(tree: Tree, lengths: [Int]?, node: Int, route: Route, hub: Int) -> Bool {
+  distance = tree.distance(lengths, node, hub)
+  route.journey < distance or (route.journey == distance and route.hub <= hub)
+}
+
+// Whether a route has the length and the first link of the path from a node to the route's hub.
+pub spec fn follows_path(tree: Tree, lengths: [Int]?, node: Int, route: Route) -> Bool {
+  route.journey == tree.distance(lengths, node, route.hub)
+    and if route.first_link is some(link) {
+      leads_to(tree.links, link, node, route.hub)
+    } else {
+      route.hub == node
+    }
+}
+
+// Whether each node's route leads to the first of its nearest hubs.
+pub spec fn are_routes(tree: Tree, hubs: [Int], lengths: [Int]?, routes: [Route]) -> Bool {
+  routes.size == tree.node_count and every node, route in routes {
+    hubs.has(route.hub)
+      and follows_path(tree, lengths, node, route)
+      and every hub in hubs { is_as_good(tree, lengths, node, route, hub) }
+  }
+}
+
+// Whether a link is on the path from a node to its hub.
+pub spec fn is_on_route(tree: Tree, routes: [Route], link: Int, node: Int) -> Bool {
+  routes.get(node) is some(route) and separates(tree.links, link, node, route.hub)
+}
+
+pub spec fn hub_of(routes: [Route], node: Int) -> Int? { routes.get(node)?.hub }
+
+// Whether both ends of each link on a node's route have the same hub as that node.
+pub spec fn stay_in_areas(tree: Tree, routes: [Route]) -> Bool {
+  every node in 0..tree.node_count {
+    every link, (a, b) in tree.links {
+      if is_on_route(tree, routes, link, node) {
+        hub_of(routes, a) == hub_of(routes, node) and hub_of(routes, b) == hub_of(routes, node)
+      }
+    }
   }
 }
 

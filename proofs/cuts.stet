@@ -39,13 +39,6 @@ proof fn spreads(links: [(Int, Int)], size: Int, holds: fn(Int) -> Bool, node: I
   }
 }
 
-// Whether a link is one of a node's own, and has another node beyond it.
-spec fn leads_to(links: [(Int, Int)], link: Int, node: Int, other: Int) -> Bool {
-  links.get(link) is some((a, b))
-    and (a == node or b == node)
-    and separates(links, link, node, other)
-}
-
 // Crossing a link only changes which side of that link a node is on.
 proof fn crosses_one_cut(tree: Tree) {
   claim every cut in 0..tree.links.size {
