@@ -48,6 +48,24 @@ pub fn Tree.serve(self, hubs: [Int], lengths: [Int]? = none, weights: [Int]? = n
   require has_size(lengths, @links.size), has_size(weights, @node_count)
   claim if succeeds { are_routes(self, hubs, lengths, result.routes) }
   claim if succeeds { stay_in_areas(self, result.routes) }
+  claim if succeeds {
+    result.areas.map(area => area.hub) == range_list(0, @node_count).filter(node => hubs.has(node))
+  }
+
+  claim if succeeds {
+    every area in result.areas { area.weight == served_by(weights, result.routes, area.hub) }
+  }
+
+  claim if succeeds {
+    result.link_weights.size == @links.size and every link, weight in result.link_weights {
+      weight == carried_by(self, weights, result.routes, link)
+    }
+  }
+
+  claim if succeeds {
+    result.total_journey == total_journey_of(weights, result.routes, @node_count)
+      and is_worst_served(weights, result.routes, result.worst_served)
+  }
 
   check_lengths(lengths)
   check_weights(weights)
@@ -59,6 +77,12 @@ pub fn Tree.serve(self, hubs: [Int], lengths: [Int]? = none, weights: [Int]? = n
   proof routes_are_right(self, hubs, is_hub, lengths, routes)
   proof routes_stay_in_areas(self, hubs, lengths, routes)
   served = @weigh_areas(routes, weights)
+  proof areas_are_right(self, hubs, lengths, weights, routes, served)
+  proof filter_same(
+    range_list(0, @node_count),
+    node => hubs.has(node),
+    node => is_hub.get(node) == true,
+  )
   areas = list_areas(is_hub, routes, served.answers)
   link_weights =
     List.filled_by(@links.size, link => carried(routes, link, @links[link], served.sides[link]))
@@ -137,11 +161,18 @@ fn nearest_at(is_hub: [Bool], node: Int, onward: Route?) -> Route? {
 // From each root, the weight of the nodes that share its hub. An area is one connected piece, so
 // none of them is beyond a link that leaves it.
 fn Tree.weigh_areas(self, routes: [Route], weights: [Int]?) -> Folded<Int> {
-  @fold<Int, Int>(
+  proved require routes.size == @node_count and has_size(weights, @node_count)
+  proved require stay_in_areas(self, routes)
+  claim if succeeds { weighs_areas(self, weights, routes, result) }
+
+  served = @fold<Int, Int>(
     (weight, crossing) => within_area(routes, weight, crossing),
     add,
     (node, branches) => with_weight(weights, node, branches),
   )
+
+  proof fold_weighs_areas(self, weights, routes, served)
+  served
 }
 
 fn within_area(routes: [Route], weight: Int, crossing: Crossing) -> Int {
@@ -149,8 +180,17 @@ fn within_area(routes: [Route], weight: Int, crossing: Crossing) -> Int {
 }
 
 fn list_areas(is_hub: [Bool], routes: [Route], area_weights: [Int]) -> List<Area> {
+  proved require is_hub.size == routes.size and area_weights.size == routes.size
+  claim result.map(area => area.hub)
+    == range_list(0, routes.size).filter(node => is_hub.get(node) == true)
+  claim every area in result { is_listed(routes, area_weights, area) }
+
   var areas = List<Area>()
   for hub, route in routes {
+    invariant areas.map(area => area.hub)
+      == range_list(0, hub).filter(node => is_hub.get(node) == true)
+    invariant every area in areas { is_listed(routes, area_weights, area) }
+
     if is_hub[hub] {
       areas.push(Area { hub, weight: if route.hub == hub { area_weights[hub] } else { 0 } })
     }
@@ -166,8 +206,13 @@ fn carried(routes: [Route], link: Int, ends: (Int, Int), sides: (Int, Int)) -> I
 }
 
 fn add_journeys(routes: [Route], weights: [Int]?) -> Int {
+  proved require has_size(weights, routes.size)
+  claim if succeeds { result == total_journey_of(weights, routes, routes.size) }
+
   var total = 0
   for node, route in routes {
+    invariant total == total_journey_of(weights, routes, node)
+
     total = add(total, multiply(amount(weights, node), route.journey))
   }
 
@@ -175,8 +220,13 @@ fn add_journeys(routes: [Route], weights: [Int]?) -> Int {
 }
 
 fn find_worst_served(routes: [Route], weights: [Int]?) -> Int? {
+  proved require has_size(weights, routes.size)
+  claim is_worst_served(weights, routes, result)
+
   var worst: Int? = none
   for node, route in routes {
+    invariant is_worst_served(weights, routes[..node], worst)
+
     is_worse = if worst is some(other) { route.journey > routes[other].journey } else { true }
     if is_worse and amount(weights, node) > 0 { worst = node }
   }

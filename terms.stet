@@ -308,6 +308,33 @@ pub spec fn stay_in_areas(tree: Tree, routes: [Route]) -> Bool {
   }
 }
 
+pub spec fn weight_where(weights: [Int]?, node_count: Int, is_wanted: fn(Int) -> Bool) -> Int {
+  range_list(0, node_count).sum(node => if is_wanted(node) { amount_at(weights, node) } else { 0 })
+}
+
+pub spec fn served_by(weights: [Int]?, routes: [Route], hub: Int) -> Int {
+  weight_where(weights, routes.size, node => hub_of(routes, node) == hub)
+}
+
+pub spec fn carried_by(tree: Tree, weights: [Int]?, routes: [Route], link: Int) -> Int {
+  weight_where(weights, routes.size, node => is_on_route(tree, routes, link, node))
+}
+
+// The total weighted journey of the first `size` nodes.
+pub spec fn total_journey_of(weights: [Int]?, routes: [Route], size: Int) -> Int {
+  range_list(0, size).sum(node => amount_at(weights, node) * (routes.get(node)?.journey else 0))
+}
+
+// Whether this is the first of the counting nodes with the longest journey, or none counts.
+pub spec fn is_worst_served(weights: [Int]?, routes: [Route], found: Int?) -> Bool {
+  worst = found else return every node in 0..routes.size { amount_at(weights, node) <= 0 }
+  0 <= worst < routes.size and amount_at(weights, worst) > 0 and every node, route in routes {
+    amount_at(weights, node) <= 0
+      or route.journey < routes[worst].journey
+      or (route.journey == routes[worst].journey and worst <= node)
+  }
+}
+
 // Whether a call of `cross` returns this branch, and doesn't fail, panic or run forever. The next
 // two say the same of the other functions.
 pub spec fn crosses<Answer: Owned, Branch: Owned, E>(

@@ -1,0 +1,253 @@
+// Why serving adds up the right weights for each hub and each link.
+
+part of reroot
+
+// The weight of those of some nodes that have this hub, out of the first `size`.
+spec fn share_of(weights: [Int]?, routes: [Route], hub: Int?, nodes: Marks, size: Int) -> Int {
+  weight_where(weights, size, node => nodes.has(node) and hub_of(routes, node) == hub)
+}
+
+spec fn is_share(weights: [Int]?, routes: [Route], node: Int, nodes: Marks, weight: Int) -> Bool {
+  weight == share_of(weights, routes, hub_of(routes, node), nodes, routes.size)
+}
+
+spec fn weighs_areas(tree: Tree, weights: [Int]?, routes: [Route], served: Folded<Int>) -> Bool {
+  are_right(tree, served, (node, nodes, weight) => is_share(weights, routes, node, nodes, weight))
+}
+
+// If a node behind a link has the hub of its far end, one of their two routes crosses the link.
+proof fn ends_at_border(
+  tree: Tree,
+  weights: [Int]?,
+  routes: [Route],
+  crossing: Crossing,
+  size: Int,
+) {
+  require routes.size == tree.node_count, stay_in_areas(tree, routes), 0 <= size <= routes.size
+  require follows_link(tree.links, crossing)
+  require hub_of(routes, crossing.from) != hub_of(routes, crossing.to)
+
+  spec behind = side_of(tree, crossing.link, crossing.from)
+  claim share_of(weights, routes, hub_of(routes, crossing.to), behind, size) == 0
+
+  if size > 0 {
+    ends_at_border(tree, weights, routes, crossing, size - 1)
+    separates_own_ends(tree, crossing.link, crossing.link)
+    prove not is_on_route(tree, routes, crossing.link, crossing.to)
+    prove not is_on_route(tree, routes, crossing.link, size - 1)
+  }
+}
+
+proof fn combines_shares(weights: [Int]?, routes: [Route], call: CombineCall<Int>, size: Int) {
+  require size >= 0,
+    every other in 0..size {
+      Int(call.nodes.has(other)) == Int(call.a_nodes.has(other)) + Int(call.b_nodes.has(other))
+    }
+
+  spec hub = hub_of(routes, call.node)
+  claim share_of(weights, routes, hub, call.nodes, size)
+    == share_of(weights, routes, hub, call.a_nodes, size)
+      + share_of(weights, routes, hub, call.b_nodes, size)
+
+  if size > 0 { combines_shares(weights, routes, call, size - 1) }
+}
+
+proof fn finishes_share(weights: [Int]?, routes: [Route], call: FinishCall<Int>, size: Int) {
+  require size >= 0,
+    every other in 0..size {
+      Int(call.nodes.has(other)) == Int(call.others.has(other)) + Int(other == call.node)
+    }
+
+  spec hub = hub_of(routes, call.node)
+  spec others = share_of(weights, routes, hub, call.others, size)
+  claim share_of(weights, routes, hub, call.nodes, size)
+    == others + if 0 <= call.node < size { amount_at(weights, call.node) } else { 0 }
+  claim if every other in 0..size { not call.others.has(other) } { others == 0 }
+
+  if size > 0 { finishes_share(weights, routes, call, size - 1) }
+}
+
+proof fn shares_stay_right(tree: Tree, weights: [Int]?, routes: [Route]) {
+  require routes.size == tree.node_count, routes.size <= 1 << 48
+  require has_size(weights, tree.node_count), stay_in_areas(tree, routes)
+  claim keep_right<Int, Int, MeasureError>(
+    tree,
+    (weight, crossing) => within_area(routes, weight, crossing),
+    add,
+    (node, branches) => with_weight(weights, node, branches),
+    (node, nodes, weight) => is_share(weights, routes, node, nodes, weight),
+    (node, nodes, weight) => is_share(weights, routes, node, nodes, weight),
+  )
+
+  prove every call: CrossCall<Int> {
+    if call.is_fair(tree, (node, nodes, weight) => is_share(weights, routes, node, nodes, weight))
+        and hub_of(routes, call.crossing.from) != hub_of(routes, call.crossing.to) {
+      is_share(weights, routes, call.crossing.to, call.nodes, 0)
+    }
+  } by {
+    ends_at_border(tree, weights, routes, call.crossing, routes.size)
+  }
+
+  prove every call: CombineCall<Int> {
+    if call.is_fair(tree, (node, nodes, weight) => is_share(weights, routes, node, nodes, weight)) {
+      is_share(weights, routes, call.node, call.nodes, call.a + call.b)
+    }
+  } by {
+    combines_shares(weights, routes, call, routes.size)
+  }
+
+  prove every call: FinishCall<Int> {
+    if call.is_fair(tree, (node, nodes, weight) => is_share(weights, routes, node, nodes, weight)) {
+      is_share(
+        weights,
+        routes,
+        call.node,
+        call.nodes,
+        amount_at(weights, call.node) + (call.branches else 0),
+      )
+    }
+  } by {
+    finishes_share(weights, routes, call, routes.size)
+  }
+}
+
+proof fn fold_weighs_areas(tree: Tree, weights: [Int]?, routes: [Route], served: Folded<Int>) {
+  require routes.size == tree.node_count, routes.size <= 1 << 48
+  require has_size(weights, tree.node_count), stay_in_areas(tree, routes)
+  require is_fold_of<Int, Int, MeasureError>(
+    tree,
+    served,
+    (weight, crossing) => within_area(routes, weight, crossing),
+    add,
+    (node, branches) => with_weight(weights, node, branches),
+  )
+  claim weighs_areas(tree, weights, routes, served)
+
+  shares_stay_right(tree, weights, routes)
+  counts_each_node_once<Int, Int, MeasureError>(
+    tree,
+    served,
+    (weight, crossing) => within_area(routes, weight, crossing),
+    add,
+    (node, branches) => with_weight(weights, node, branches),
+    (node, nodes, weight) => is_share(weights, routes, node, nodes, weight),
+    (node, nodes, weight) => is_share(weights, routes, node, nodes, weight),
+  )
+}
+
+proof fn weighs_same(weights: [Int]?, size: Int, first: fn(Int) -> Bool, second: fn(Int) -> Bool) {
+  require size >= 0, every node in 0..size { first(node) == second(node) }
+  claim weight_where(weights, size, first) == weight_where(weights, size, second)
+
+  if size > 0 { weighs_same(weights, size - 1, first, second) }
+}
+
+// A hub that serves any node serves itself.
+proof fn serves_itself(tree: Tree, hubs: [Int], lengths: [Int]?, routes: [Route], node: Int) {
+  require has_no_negative(lengths), every hub in hubs { 0 <= hub < tree.node_count }
+  require are_routes(tree, hubs, lengths, routes), 0 <= node < routes.size
+  claim hub_of(routes, routes[node].hub) == routes[node].hub
+
+  spec hub = routes[node].hub
+  prove is_as_good(tree, lengths, node, routes[node], routes[hub].hub)
+  prove is_as_good(tree, lengths, hub, routes[hub], hub)
+  is_a_distance(tree, lengths, hub, routes[hub].hub)
+  no_shortcut(tree, lengths, node, hub, routes[hub].hub)
+}
+
+spec fn is_listed(routes: [Route], area_weights: [Int], area: Area) -> Bool {
+  area_weights.get(area.hub) is some(weight)
+    and area.weight == if hub_of(routes, area.hub) == area.hub { weight } else { 0 }
+}
+
+proof fn weighs_hub(
+  tree: Tree,
+  hubs: [Int],
+  lengths: [Int]?,
+  weights: [Int]?,
+  routes: [Route],
+  hub: Int,
+) {
+  require has_no_negative(lengths), every other in hubs { 0 <= other < tree.node_count }
+  require are_routes(tree, hubs, lengths, routes)
+  claim served_by(weights, routes, hub)
+    == if hub_of(routes, hub) == hub {
+      share_of(weights, routes, hub_of(routes, hub), all_nodes(tree), routes.size)
+    } else {
+      0
+    }
+
+  if hub_of(routes, hub) != hub {
+    prove every node in 0..routes.size { hub_of(routes, node) != hub } by {
+      serves_itself(tree, hubs, lengths, routes, node)
+    }
+  }
+}
+
+// An end's route starts with a link just if it crosses it.
+proof fn starts_route(tree: Tree, lengths: [Int]?, routes: [Route], link: Int, end: Int) {
+  require routes.size == tree.node_count, is_end_of(tree, link, end)
+  require follows_path(tree, lengths, end, routes[end]), 0 <= routes[end].hub < tree.node_count
+  claim (routes[end].first_link == link) == is_on_route(tree, routes, link, end)
+
+  if routes[end].first_link is some(first) {
+    one_link_leads(tree, first, link, end, routes[end].hub)
+  }
+}
+
+// The routes that cross a link are those of the nodes in one end's area, on that end's side.
+proof fn weighs_side(tree: Tree, weights: [Int]?, routes: [Route], link: Int, end: Int) {
+  require routes.size == tree.node_count, stay_in_areas(tree, routes), is_end_of(tree, link, end)
+  require is_on_route(tree, routes, link, end)
+  claim carried_by(tree, weights, routes, link)
+    == share_of(weights, routes, hub_of(routes, end), side_of(tree, link, end), routes.size)
+
+  weighs_same(
+    weights,
+    routes.size,
+    node => is_on_route(tree, routes, link, node),
+    node => side_of(tree, link, end).has(node) and hub_of(routes, node) == hub_of(routes, end),
+  )
+}
+
+proof fn weighs_unused(tree: Tree, weights: [Int]?, routes: [Route], link: Int) {
+  require routes.size == tree.node_count, stay_in_areas(tree, routes), 0 <= link < tree.links.size
+  require not is_on_route(tree, routes, link, tree.links[link].0)
+  require not is_on_route(tree, routes, link, tree.links[link].1)
+  claim carried_by(tree, weights, routes, link) == 0
+
+  separates_own_ends(tree, link, link)
+  prove every node in 0..routes.size { not is_on_route(tree, routes, link, node) }
+}
+
+proof fn areas_are_right(
+  tree: Tree,
+  hubs: [Int],
+  lengths: [Int]?,
+  weights: [Int]?,
+  routes: [Route],
+  served: Folded<Int>,
+) {
+  require has_no_negative(lengths), every hub in hubs { 0 <= hub < tree.node_count }
+  require are_routes(tree, hubs, lengths, routes), stay_in_areas(tree, routes)
+  require weighs_areas(tree, weights, routes, served), routes.size <= 1 << 48
+  claim every hub, weight in served.answers {
+    served_by(weights, routes, hub) == if hub_of(routes, hub) == hub { weight } else { 0 }
+  } by {
+    weighs_hub(tree, hubs, lengths, weights, routes, hub)
+  }
+
+  claim every link, ends in tree.links {
+    carried(routes, link, ends, served.sides[link]) == carried_by(tree, weights, routes, link)
+  } by {
+    starts_route(tree, lengths, routes, link, ends.0)
+    starts_route(tree, lengths, routes, link, ends.1)
+    if is_on_route(tree, routes, link, ends.0) {
+      weighs_side(tree, weights, routes, link, ends.0)
+    } else if is_on_route(tree, routes, link, ends.1) {
+      weighs_side(tree, weights, routes, link, ends.1)
+    } else {
+      weighs_unused(tree, weights, routes, link)
+    }
+  }
+}
