@@ -67,14 +67,34 @@ pub fn Tree.serve(self, hubs: [Int], lengths: [Int]? = none, weights: [Int]? = n
       and is_worst_served(weights, result.routes, result.worst_served)
   }
 
+  spec is_valid = has_no_negative(lengths) and has_no_negative(weights)
+  claim succeeds == (is_valid and hubs.size > 0 and service_fits(self, hubs, lengths, weights))
+  claim every link in 0..@links.size {
+    if is_first_negative(lengths, link) { fails MeasureError.negative_length(link) }
+  }
+
+  claim every node in 0..@node_count {
+    if has_no_negative(lengths) and is_first_negative(weights, node) {
+      fails MeasureError.negative_weight(node)
+    }
+  }
+
+  claim if is_valid and hubs.size == 0 { fails HubError.no_hub }
+  claim if is_valid and hubs.size > 0 { succeeds or fails MeasureError.too_large }
+  claim never panics
+  claim terminates
+
   check_lengths(lengths)
   check_weights(weights)
   if hubs.is_empty() { fail HubError.no_hub }
   check_total(weights, @node_count)
 
   is_hub = marked(hubs, @node_count)
-  routes = @routes_to(is_hub, lengths)
+  nearest = @nearest(is_hub, lengths)
+  proof finds_journeys(self, hubs, is_hub, lengths, nearest)
+  routes = all_in_range(nearest)
   proof routes_are_right(self, hubs, is_hub, lengths, routes)
+  proof totals_journeys(self, hubs, lengths, weights, routes)
   proof routes_stay_in_areas(self, hubs, lengths, routes)
   served = @weigh_areas(routes, weights)
   proof areas_are_right(self, hubs, lengths, weights, routes, served)
@@ -110,19 +130,32 @@ fn marked(nodes: [Int], node_count: Size) -> List<Bool> {
 }
 
 fn check_total(weights: [Int]?, node_count: Size) {
-  var total = 0
-  for node in 0..node_count { total = add(total, amount(weights, node)) }
-}
-
-fn Tree.routes_to(self, is_hub: [Bool], lengths: [Int]?) -> List<Route> {
-  proved require is_hub.size == @node_count
-  proved require has_size(lengths, @links.size) and has_no_negative(lengths)
-  claim if succeeds {
-    result.size == @node_count
-      and every node, route in result { is_nearest(self, is_hub, lengths, node, route) }
+  proved require has_size(weights, node_count) and has_no_negative(weights)
+  claim if fits(total_weight(weights, node_count)) {
+    succeeds
+  } else {
+    fails MeasureError.too_large
   }
 
-  @nearest(is_hub, lengths).map(route => route else fail MeasureError.too_large)
+  var total = 0
+  for node in 0..node_count {
+    invariant total == total_weight(weights, node)
+
+    proof grows_with_size(node + 1, node_count, other => amount_at(weights, other))
+    total = add(total, amount(weights, node))
+  }
+}
+
+fn all_in_range(routes: [Route?]) -> List<Route> {
+  claim if every route in routes { route is not none } {
+    succeeds
+      and result.size == routes.size
+      and every node, route in result { routes[node] == route }
+  } else {
+    fails MeasureError.too_large
+  }
+
+  routes.map(route => route else fail MeasureError.too_large)
 }
 
 // Each node's route to its nearest hub, or none if no hub's distance fits in an Int. A route that
@@ -162,9 +195,11 @@ fn nearest_at(is_hub: [Bool], node: Int, onward: Route?) -> Route? {
 // none of them is beyond a link that leaves it.
 fn Tree.weigh_areas(self, routes: [Route], weights: [Int]?) -> Folded<Int> {
   proved require routes.size == @node_count and has_size(weights, @node_count)
+  proved require has_no_negative(weights) and fits(total_weight(weights, @node_count))
   proved require stay_in_areas(self, routes)
-  claim if succeeds { weighs_areas(self, weights, routes, result) }
+  claim succeeds and weighs_areas(self, weights, routes, result)
 
+  proof shares_never_stop(self, weights, routes)
   served = @fold<Int, Int>(
     (weight, crossing) => within_area(routes, weight, crossing),
     add,
@@ -207,12 +242,16 @@ fn carried(routes: [Route], link: Int, ends: (Int, Int), sides: (Int, Int)) -> I
 
 fn add_journeys(routes: [Route], weights: [Int]?) -> Int {
   proved require has_size(weights, routes.size)
-  claim if succeeds { result == total_journey_of(weights, routes, routes.size) }
+  proved require has_no_negative(weights) and every route in routes { route.journey >= 0 }
+
+  spec exact = total_journey_of(weights, routes, routes.size)
+  claim if fits(exact) { succeeds and result == exact } else { fails MeasureError.too_large }
 
   var total = 0
   for node, route in routes {
-    invariant total == total_journey_of(weights, routes, node)
+    invariant total == total_journey_of(weights, routes, node) and total >= 0
 
+    proof journeys_add_up(weights, routes, node + 1)
     total = add(total, multiply(amount(weights, node), route.journey))
   }
 

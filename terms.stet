@@ -335,6 +335,28 @@ pub spec fn is_worst_served(weights: [Int]?, routes: [Route], found: Int?) -> Bo
   }
 }
 
+// The distance from a node to the nearest of some hubs.
+pub spec fn journey_to(tree: Tree, hubs: [Int], lengths: [Int]?, node: Int) -> Int {
+  claim every hub in hubs { result <= tree.distance(lengths, node, hub) }
+  claim hubs.size == 0 or any hub in hubs { result == tree.distance(lengths, node, hub) }
+
+  last = hubs.last() else return 0
+  distance = tree.distance(lengths, node, last)
+  if hubs.size == 1 { return distance }
+  min(distance, journey_to(tree, hubs[..hubs.size - 1], lengths, node))
+}
+
+pub spec fn total_journey_to(tree: Tree, hubs: [Int], lengths: [Int]?, weights: [Int]?) -> Int {
+  range_list(0, tree.node_count)
+    .sum(node => amount_at(weights, node) * journey_to(tree, hubs, lengths, node))
+}
+
+pub spec fn service_fits(tree: Tree, hubs: [Int], lengths: [Int]?, weights: [Int]?) -> Bool {
+  fits(total_weight(weights, tree.node_count))
+    and (every node in 0..tree.node_count { fits(journey_to(tree, hubs, lengths, node)) })
+    and fits(total_journey_to(tree, hubs, lengths, weights))
+}
+
 // Whether a call of `cross` returns this branch, and doesn't fail, panic or run forever. The next
 // two say the same of the other functions.
 pub spec fn crosses<Answer: Owned, Branch: Owned, E>(

@@ -135,6 +135,53 @@ proof fn fold_weighs_areas(tree: Tree, weights: [Int]?, routes: [Route], served:
   )
 }
 
+proof fn is_a_share(weights: [Int]?, routes: [Route], hub: Int?, nodes: Marks, size: Int) {
+  require has_no_negative(weights)
+  claim 0 <= share_of(weights, routes, hub, nodes, size) <= total_weight(weights, size)
+
+  if size > 0 { is_a_share(weights, routes, hub, nodes, size - 1) }
+}
+
+proof fn shares_never_stop(tree: Tree, weights: [Int]?, routes: [Route]) {
+  require routes.size == tree.node_count, routes.size <= 1 << 48
+  require has_size(weights, tree.node_count), stay_in_areas(tree, routes)
+  require has_no_negative(weights), fits(total_weight(weights, tree.node_count))
+  claim not fold_stops<Int, Int, MeasureError>(
+    tree,
+    (weight, crossing) => within_area(routes, weight, crossing),
+    add,
+    (node, branches) => with_weight(weights, node, branches),
+  )
+
+  prove every call: CombineCall<Int> {
+    if call.is_fair(tree, (node, nodes, weight) => is_share(weights, routes, node, nodes, weight)) {
+      0 <= call.a + call.b <= Int.max_value()
+    }
+  } by {
+    combines_shares(weights, routes, call, routes.size)
+    is_a_share(weights, routes, hub_of(routes, call.node), call.nodes, routes.size)
+  }
+
+  prove every call: FinishCall<Int> {
+    if call.is_fair(tree, (node, nodes, weight) => is_share(weights, routes, node, nodes, weight)) {
+      0 <= amount_at(weights, call.node) + (call.branches else 0) <= Int.max_value()
+    }
+  } by {
+    finishes_share(weights, routes, call, routes.size)
+    is_a_share(weights, routes, hub_of(routes, call.node), call.nodes, routes.size)
+  }
+
+  shares_stay_right(tree, weights, routes)
+  never_stops<Int, Int, MeasureError>(
+    tree,
+    (weight, crossing) => within_area(routes, weight, crossing),
+    add,
+    (node, branches) => with_weight(weights, node, branches),
+    (node, nodes, weight) => is_share(weights, routes, node, nodes, weight),
+    (node, nodes, weight) => is_share(weights, routes, node, nodes, weight),
+  )
+}
+
 proof fn weighs_same(weights: [Int]?, size: Int, first: fn(Int) -> Bool, second: fn(Int) -> Bool) {
   require size >= 0, every node in 0..size { first(node) == second(node) }
   claim weight_where(weights, size, first) == weight_where(weights, size, second)
@@ -250,4 +297,25 @@ proof fn areas_are_right(
       weighs_unused(tree, weights, routes, link)
     }
   }
+}
+
+// With no negative term, a partial sum only overflows if the whole one would.
+proof fn grows_with_size(size: Int, whole: Int, term: fn(Int) -> Int) {
+  require 0 <= size <= whole, every at in 0..whole { term(at) >= 0 }
+  decreases whole
+  claim 0 <= range_list(0, size).sum(term) <= range_list(0, whole).sum(term)
+
+  if whole > 0 { grows_with_size(min(size, whole - 1), whole - 1, term) }
+}
+
+proof fn journeys_add_up(weights: [Int]?, routes: [Route], size: Int) {
+  require has_no_negative(weights), every route in routes { route.journey >= 0 }
+  require 0 <= size <= routes.size
+  claim total_journey_of(weights, routes, size) <= total_journey_of(weights, routes, routes.size)
+
+  grows_with_size(
+    size,
+    routes.size,
+    node => amount_at(weights, node) * (routes.get(node)?.journey else 0),
+  )
 }

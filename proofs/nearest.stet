@@ -181,3 +181,44 @@ proof fn routes_stay_in_areas(tree: Tree, hubs: [Int], lengths: [Int]?, routes: 
     }
   }
 }
+
+proof fn finds_journeys(
+  tree: Tree,
+  hubs: [Int],
+  is_hub: [Bool],
+  lengths: [Int]?,
+  routes: [Route?],
+) {
+  require are_marks_of(tree, hubs, is_hub),
+    are_nearest(tree, is_hub, lengths, routes),
+    hubs.size > 0
+  claim every node in 0..tree.node_count {
+    (routes[node] is not none) == fits(journey_to(tree, hubs, lengths, node))
+  }
+
+  prove every hub in hubs { is_hub[hub] }
+}
+
+proof fn totals_journeys(
+  tree: Tree,
+  hubs: [Int],
+  lengths: [Int]?,
+  weights: [Int]?,
+  routes: [Route],
+) {
+  require has_no_negative(lengths), are_routes(tree, hubs, lengths, routes)
+  claim every node, route in routes { route.journey >= 0 } by {
+    is_a_distance(tree, lengths, node, route.hub)
+  }
+
+  claim total_journey_of(weights, routes, routes.size)
+    == total_journey_to(tree, hubs, lengths, weights)
+
+  prove every node, route in routes { route.journey == journey_to(tree, hubs, lengths, node) }
+
+  sum_same(
+    range_list(0, routes.size),
+    node => amount_at(weights, node) * (routes.get(node)?.journey else 0),
+    node => amount_at(weights, node) * journey_to(tree, hubs, lengths, node),
+  )
+}
