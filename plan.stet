@@ -118,22 +118,19 @@ fn Tree.fewest_hubs(self, lengths: [Int]?, places: [Place], limit: Int) -> List<
     places.map(place => Demand { slack: if place.needs_hub(limit) { limit } else { none } })
   for Crossing { link, from, to } in @inward {
     length = amount(lengths, link)
-    var to_hub = demands[from].to_hub
-    if demands[from].unmet() is some(slack) {
-      if is_within(places[to].to_site, slack - length) {
-        demands[to].slack = least(demands[to].slack, slack - length)
-      } else {
-        hubs.push(places[from].nearest_site())
-        to_hub = places[from].to_site
-      }
+    if demands[from].unmet() is some(slack) and not is_within(places[to].to_site, slack - length) {
+      hubs.push(places[from].nearest_site())
+      demands[from] = Demand { to_hub: places[from].to_site }
     }
 
-    demands[to].to_hub = least(demands[to].to_hub, to_hub?.checked_add(length))
+    demands[to] = demands[to].plus(demands[from].moved(length))
   }
 
   if demands[0].unmet() is not none { hubs.push(places[0].nearest_site()) }
   hubs
 }
+
+fn Place.nearest_site(self) -> Int { @site else panic("nodes only wait where a site is in reach") }
 
 // The slack of the waiting nodes, unless there are none or a hub is near enough for them all.
 fn Demand.unmet(self) -> Int? {
@@ -141,7 +138,13 @@ fn Demand.unmet(self) -> Int? {
   if is_within(@to_hub, slack) { none } else { slack }
 }
 
-fn Place.nearest_site(self) -> Int { @site else panic("nodes only wait where a site is in reach") }
+fn Demand.moved(self, length: Int) -> Demand {
+  Demand { slack: @unmet().map(slack => slack - length), to_hub: @to_hub?.checked_add(length) }
+}
+
+fn Demand.plus(self, other: Demand) -> Demand {
+  Demand { slack: least(@slack, other.slack), to_hub: least(@to_hub, other.to_hub) }
+}
 
 fn least(first: Int?, second: Int?) -> Int? {
   a = first else return second
