@@ -67,14 +67,28 @@ pub fn Tree.plan_for_budget(
 // doesn't fit in an Int, which puts it beyond any limit.
 data Place {
   counts: Bool,
+  is_site: ProofOnly<Bool>,
   to_open: Int?,  // The distance to the nearest open hub.
   to_site: Int?,  // The distance to the nearest allowed site,
   site: Int?,     // and which that is.
 }
 
+fn Place.new(weight: Int, is_site: Bool, to_open: Route?, to_site: Route?) -> Place {
+  Place {
+    counts: weight > 0,
+    is_site: proof_only(is_site),
+    to_open: to_open?.journey,
+    to_site: to_site?.journey,
+    site: to_site?.hub,
+  }
+}
+
 fn Tree.survey(self, lengths: [Int]?, weights: [Int]?, open: [Int], sites: [Int]?) -> List<Place> {
   proved require has_size(lengths, @links.size) and has_no_negative(lengths)
   proved require are_nodes(open, @node_count) and are_nodes(sites else [], @node_count)
+  proved require has_size(weights, @node_count)
+  claim knows_sites(self, lengths, result)
+    and is_survey(self, lengths, weights, open, sites, result)
 
   is_site = if sites is some(given) {
     marked(given, @node_count)
@@ -82,14 +96,17 @@ fn Tree.survey(self, lengths: [Int]?, weights: [Int]?, open: [Int], sites: [Int]
     List.filled(@node_count, true)
   }
 
-  to_open = @nearest(marked(open, @node_count), lengths)
+  is_open = marked(open, @node_count)
+  to_open = @nearest(is_open, lengths)
   to_site = @nearest(is_site, lengths)
-  List.filled_by(@node_count, node => Place {
-    counts: amount(weights, node) > 0,
-    to_open: to_open[node]?.journey,
-    to_site: to_site[node]?.journey,
-    site: to_site[node]?.hub,
-  })
+  places = List.filled_by(
+    @node_count,
+    node => Place(amount(weights, node), is_site[node], to_open[node], to_site[node]),
+  )
+
+  proof surveys_sites(self, lengths, is_site, to_site, places)
+  proof surveys_open_hubs(self, lengths, open, is_open, to_open)
+  places
 }
 
 fn is_within(distance: Int?, limit: Int) -> Bool { distance is some(known) and known <= limit }
@@ -113,20 +130,35 @@ data Demand {
 // way of the next node. When they can't, it builds at the site that's nearest to where they've got
 // to. That serves them all, and no site that could is nearer to the rest of the tree.
 fn Tree.fewest_hubs(self, lengths: [Int]?, places: [Place], limit: Int) -> List<Int> {
+  proved require can_cover(self, lengths, places, limit)
+  claim covers(self, lengths, places, limit, result)
+
   var hubs = List<Int>()
   var demands =
     places.map(place => Demand { slack: if place.needs_hub(limit) { limit } else { none } })
-  for Crossing { link, from, to } in @inward {
+  proof starts_covering(self, lengths, places, limit, demands)
+  for at, Crossing { link, from, to } in @inward {
+    invariant is_covering(self, lengths, places, limit, at, hubs, demands)
+
     length = amount(lengths, link)
     if demands[from].unmet() is some(slack) and not is_within(places[to].to_site, slack - length) {
+      proof covers_by_building(self, lengths, places, limit, at, hubs, demands, from)
       hubs.push(places[from].nearest_site())
       demands[from] = Demand { to_hub: places[from].to_site }
     }
 
+    spec before = demands
     demands[to] = demands[to].plus(demands[from].moved(length))
+    proof covers_by_moving(self, lengths, places, limit, at, hubs, before, demands)
   }
 
-  if demands[0].unmet() is not none { hubs.push(places[0].nearest_site()) }
+  if demands[0].unmet() is not none {
+    proof covers_by_building(self, lengths, places, limit, @inward.size, hubs, demands, 0)
+    hubs.push(places[0].nearest_site())
+    demands[0] = Demand { to_hub: places[0].to_site }
+  }
+
+  proof ends_covered(self, lengths, places, limit, hubs, demands)
   hubs
 }
 
@@ -155,8 +187,12 @@ fn least(first: Int?, second: Int?) -> Int? {
 // Lowers a plan's limit as far as the budget allows. No plan keeps to one less, so the limit that
 // it ends with is the true longest journey. There are at most 63 passes.
 fn Tree.tighten(self, lengths: [Int]?, places: [Place], budget: Int, take start: Plan) -> Plan {
+  proved require knows_sites(self, lengths, places)
+
   var best = start, lowest = 0
   while lowest < best.longest_journey {
+    invariant lowest >= 0
+
     limit = lowest + (best.longest_journey - lowest) / 2
     if @hubs_within(lengths, places, limit, budget) is some(hubs) {
       best = Plan { new_hubs: hubs, longest_journey: limit }
@@ -171,6 +207,8 @@ fn Tree.tighten(self, lengths: [Int]?, places: [Place], budget: Int, take start:
 
 // The fewest new hubs that keep to a limit, or none if that can't be done within the budget.
 fn Tree.hubs_within(self, lengths: [Int]?, places: [Place], limit: Int, budget: Int) -> List<Int>? {
+  proved require knows_sites(self, lengths, places) and limit >= 0
+
   if first_out_of_reach(places, limit) is not none { return none }
   hubs = @fewest_hubs(lengths, places, limit)
   if hubs.size <= budget { hubs } else { none }

@@ -357,6 +357,15 @@ pub spec fn service_fits(tree: Tree, hubs: [Int], lengths: [Int]?, weights: [Int
     and fits(total_journey_to(tree, hubs, lengths, weights))
 }
 
+pub spec fn is_allowed(tree: Tree, sites: [Int]?, node: Int) -> Bool {
+  0 <= node < tree.node_count and if sites is some(given) { given.has(node) } else { true }
+}
+
+// Whether one of these hubs is within a limit of a node.
+pub spec fn is_covered(tree: Tree, lengths: [Int]?, hubs: [Int], limit: Int, node: Int) -> Bool {
+  any hub in hubs { tree.distance(lengths, node, hub) <= limit }
+}
+
 // Whether a call of `cross` returns this branch, and doesn't fail, panic or run forever. The next
 // two say the same of the other functions.
 pub spec fn crosses<Answer: Owned, Branch: Owned, E>(
