@@ -132,17 +132,23 @@ data Demand {
 fn Tree.fewest_hubs(self, lengths: [Int]?, places: [Place], limit: Int) -> List<Int> {
   proved require can_cover(self, lengths, places, limit)
   claim covers(self, lengths, places, limit, result)
+  claim are_fewest(self, lengths, places, limit, result)
 
   var hubs = List<Int>()
   var demands =
     places.map(place => Demand { slack: if place.needs_hub(limit) { limit } else { none } })
   proof starts_covering(self, lengths, places, limit, demands)
+  proof starts_thrifty(self, lengths, places, limit, demands)
+  spec var evidence = Evidence { witnesses: [], neediest: range_list(0, places.size) }
   for at, Crossing { link, from, to } in @inward {
     invariant is_covering(self, lengths, places, limit, at, hubs, demands)
+    invariant is_thrifty(self, lengths, places, limit, at, hubs, demands, evidence)
 
     length = amount(lengths, link)
     if demands[from].unmet() is some(slack) and not is_within(places[to].to_site, slack - length) {
       proof covers_by_building(self, lengths, places, limit, at, hubs, demands, from)
+      proof builds_thriftily(self, lengths, places, limit, at, hubs, demands, evidence, from)
+      spec evidence = evidence.after_building(from)
       hubs.push(places[from].nearest_site())
       demands[from] = Demand { to_hub: places[from].to_site }
     }
@@ -150,15 +156,20 @@ fn Tree.fewest_hubs(self, lengths: [Int]?, places: [Place], limit: Int) -> List<
     spec before = demands
     demands[to] = demands[to].plus(demands[from].moved(length))
     proof covers_by_moving(self, lengths, places, limit, at, hubs, before, demands)
+    proof moves_thriftily(self, lengths, places, limit, at, hubs, before, evidence, demands)
+    spec evidence = evidence.after_moving(@inward[at], before, demands)
   }
 
   if demands[0].unmet() is not none {
     proof covers_by_building(self, lengths, places, limit, @inward.size, hubs, demands, 0)
+    proof builds_thriftily(self, lengths, places, limit, @inward.size, hubs, demands, evidence, 0)
+    spec evidence = evidence.after_building(0)
     hubs.push(places[0].nearest_site())
     demands[0] = Demand { to_hub: places[0].to_site }
   }
 
   proof ends_covered(self, lengths, places, limit, hubs, demands)
+  proof witnesses_show_fewest(self, lengths, places, limit, evidence.witnesses, hubs)
   hubs
 }
 
