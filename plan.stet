@@ -25,6 +25,11 @@ pub fn Tree.plan_for_limit(
   require has_size(lengths, @links.size), has_size(weights, @node_count)
   require are_nodes(open, @node_count), are_nodes(sites else [], @node_count)
 
+  spec network = Network { tree: self, lengths, weights, open, sites }
+  claim if succeeds {
+    network.is_true(result) and network.is_best_for_limit(result, limit)
+  }
+
   check_lengths(lengths)
   check_weights(weights)
   if limit < 0 { fail HubError.negative_limit }
@@ -32,7 +37,10 @@ pub fn Tree.plan_for_limit(
   places = @survey(lengths, weights, open, sites)
   if first_out_of_reach(places, limit) is some(node) { fail HubError.out_of_reach(node) }
   hubs = @fewest_hubs(lengths, places, limit)
-  @tighten(lengths, places, hubs.size, Plan { new_hubs: hubs, longest_journey: limit })
+  budget = hubs.size
+  plan = @tighten(lengths, places, budget, Plan { new_hubs: hubs, longest_journey: limit })
+  proof suits_limit(network, places, limit, budget, plan)
+  plan
 }
 
 // At most `budget` new hubs that make the longest journey least. Among those plans, it gives one
@@ -48,6 +56,11 @@ pub fn Tree.plan_for_budget(
   require has_size(lengths, @links.size), has_size(weights, @node_count)
   require are_nodes(open, @node_count), are_nodes(sites else [], @node_count)
 
+  spec network = Network { tree: self, lengths, weights, open, sites }
+  claim if succeeds {
+    network.is_true(result) and network.is_best_for_budget(result, budget)
+  }
+
   check_lengths(lengths)
   check_weights(weights)
   if budget < 0 { fail HubError.negative_budget }
@@ -60,7 +73,9 @@ pub fn Tree.plan_for_budget(
 
   limit = Int.max_value()
   hubs = @hubs_within(lengths, places, limit, budget) else fail MeasureError.too_large
-  @tighten(lengths, places, budget, Plan { new_hubs: hubs, longest_journey: limit })
+  plan = @tighten(lengths, places, budget, Plan { new_hubs: hubs, longest_journey: limit })
+  proof suits_budget(network, places, budget, plan)
+  plan
 }
 
 // What a plan needs to know about a node. A distance is none if there's nothing to go to, or if it
@@ -199,10 +214,16 @@ fn least(first: Int?, second: Int?) -> Int? {
 // it ends with is the true longest journey. There are at most 63 passes.
 fn Tree.tighten(self, lengths: [Int]?, places: [Place], budget: Int, take start: Plan) -> Plan {
   proved require knows_sites(self, lengths, places)
+  proved require is_affordable(self, lengths, places, budget, start)
+  claim is_tightest(self, lengths, places, budget, result)
+  claim result.longest_journey <= (old start).longest_journey
 
   var best = start, lowest = 0
   while lowest < best.longest_journey {
-    invariant lowest >= 0
+    invariant 0 <= lowest <= best.longest_journey <= (old start).longest_journey
+    invariant is_affordable(self, lengths, places, budget, best)
+    invariant lowest == 0 or is_over_budget(self, lengths, places, lowest - 1, budget)
+    decreases best.longest_journey - lowest
 
     limit = lowest + (best.longest_journey - lowest) / 2
     if @hubs_within(lengths, places, limit, budget) is some(hubs) {
@@ -212,14 +233,24 @@ fn Tree.tighten(self, lengths: [Int]?, places: [Place], budget: Int, take start:
     }
   }
 
+  spec unsorted = best
   best.new_hubs.sort()
+  proof sorts_plan(self, lengths, places, budget, unsorted, best)
   best
 }
 
 // The fewest new hubs that keep to a limit, or none if that can't be done within the budget.
 fn Tree.hubs_within(self, lengths: [Int]?, places: [Place], limit: Int, budget: Int) -> List<Int>? {
   proved require knows_sites(self, lengths, places) and limit >= 0
+  claim if result is some(hubs) {
+    hubs.size <= budget
+      and covers(self, lengths, places, limit, hubs)
+      and are_fewest(self, lengths, places, limit, hubs)
+  } else {
+    is_over_budget(self, lengths, places, limit, budget)
+  }
 
+  proof needs_reach(self, lengths, places, limit)
   if first_out_of_reach(places, limit) is not none { return none }
   hubs = @fewest_hubs(lengths, places, limit)
   if hubs.size <= budget { hubs } else { none }

@@ -366,6 +366,53 @@ pub spec fn is_covered(tree: Tree, lengths: [Int]?, hubs: [Int], limit: Int, nod
   any hub in hubs { tree.distance(lengths, node, hub) <= limit }
 }
 
+// What a plan is made for.
+pub spec data Network { tree: Tree, lengths: [Int]?, weights: [Int]?, open: [Int], sites: [Int]? }
+
+// Whether a node counts, and has no open hub within a limit.
+pub spec fn Network.needs_hub(self, limit: Int, node: Int) -> Bool {
+  amount_at(@weights, node) > 0 and not is_covered(@tree, @lengths, @open, limit, node)
+}
+
+// Whether some new hubs are at allowed sites, and with the open ones, leave no counting node's
+// journey over a limit.
+pub spec fn Network.is_plan(self, new_hubs: [Int], limit: Int) -> Bool {
+  (every hub in new_hubs { is_allowed(@tree, @sites, hub) }) and every node in 0..@tree.node_count {
+    if @needs_hub(limit, node) { is_covered(@tree, @lengths, new_hubs, limit, node) }
+  }
+}
+
+// Whether some new hubs are a plan whose longest journey is less than this one.
+pub spec fn Network.is_shorter(self, new_hubs: [Int], journey: Int) -> Bool {
+  journey > 0 and @is_plan(new_hubs, journey - 1)
+}
+
+// Whether a plan lists allowed sites in order, and states its true longest journey.
+pub spec fn Network.is_true(self, plan: Plan) -> Bool {
+  Plan { new_hubs, longest_journey } = plan
+  (every i in 1..new_hubs.size { new_hubs[i - 1] < new_hubs[i] })
+    and longest_journey >= 0
+    and @is_plan(new_hubs, longest_journey)
+    and not @is_shorter(new_hubs, longest_journey)
+}
+
+pub spec fn Network.is_best_for_limit(self, plan: Plan, limit: Int) -> Bool {
+  plan.longest_journey <= limit and every other: List<Int> {
+    if other.size < plan.new_hubs.size {
+      not @is_plan(other, limit)
+    } else {
+      other.size > plan.new_hubs.size or not @is_shorter(other, plan.longest_journey)
+    }
+  }
+}
+
+pub spec fn Network.is_best_for_budget(self, plan: Plan, budget: Int) -> Bool {
+  plan.new_hubs.size <= budget and every other: List<Int> {
+    (other.size > budget or not @is_shorter(other, plan.longest_journey))
+      and (other.size >= plan.new_hubs.size or not @is_plan(other, plan.longest_journey))
+  }
+}
+
 // Whether a call of `cross` returns this branch, and doesn't fail, panic or run forever. The next
 // two say the same of the other functions.
 pub spec fn crosses<Answer: Owned, Branch: Owned, E>(
