@@ -30,11 +30,37 @@ pub fn Tree.plan_for_limit(
     network.is_true(result) and network.is_best_for_limit(result, limit)
   }
 
+  spec is_valid = has_no_negative(lengths) and has_no_negative(weights)
+  claim succeeds == (is_valid and limit >= 0 and network.reaches_first(limit, @node_count))
+  claim every link in 0..@links.size {
+    if is_first_negative(lengths, link) { fails MeasureError.negative_length(link) }
+  }
+
+  claim every node in 0..@node_count {
+    if has_no_negative(lengths) and is_first_negative(weights, node) {
+      fails MeasureError.negative_weight(node)
+    }
+  }
+
+  claim if is_valid and limit < 0 { fails HubError.negative_limit }
+  claim every node in 0..@node_count {
+    if is_valid
+        and limit >= 0
+        and network.reaches_first(limit, node)
+        and network.is_out_of_reach(limit, node) {
+      fails HubError.out_of_reach(node)
+    }
+  }
+
+  claim never panics
+  claim terminates
+
   check_lengths(lengths)
   check_weights(weights)
   if limit < 0 { fail HubError.negative_limit }
 
   places = @survey(lengths, weights, open, sites)
+  proof has_same_reach(network, places, limit)
   if first_out_of_reach(places, limit) is some(node) { fail HubError.out_of_reach(node) }
   hubs = @fewest_hubs(lengths, places, limit)
   budget = hubs.size
@@ -61,17 +87,48 @@ pub fn Tree.plan_for_budget(
     network.is_true(result) and network.is_best_for_budget(result, budget)
   }
 
+  spec is_valid = has_no_negative(lengths) and has_no_negative(weights)
+  claim succeeds == (is_valid and budget >= 0 and network.has_plan_that_fits(budget))
+  claim every link in 0..@links.size {
+    if is_first_negative(lengths, link) { fails MeasureError.negative_length(link) }
+  }
+
+  claim every node in 0..@node_count {
+    if has_no_negative(lengths) and is_first_negative(weights, node) {
+      fails MeasureError.negative_weight(node)
+    }
+  }
+
+  claim if is_valid and budget < 0 { fails HubError.negative_budget }
+  claim if is_valid and budget >= 0 {
+    if network.lacks_hub(budget) {
+      fails HubError.no_hub
+    } else {
+      succeeds or fails MeasureError.too_large
+    }
+  }
+
+  claim never panics
+  claim terminates
+
   check_lengths(lengths)
   check_weights(weights)
   if budget < 0 { fail HubError.negative_budget }
 
   places = @survey(lengths, weights, open, sites)
   can_build = budget > 0 and sites?.size != 0
+  prove can_build
+      == (budget > 0 and any site in 0..@node_count { is_allowed(self, sites, site) }) by {
+    if sites?.size != 0 { prove is_allowed(self, sites, sites?.first() else 0) }
+  }
+
+  proof if network.lacks_hub(budget) { has_no_plan(network, budget) }
   if open.is_empty() and not can_build and places.any(place => place.counts) {
     fail HubError.no_hub
   }
 
   limit = Int.max_value()
+  proof has_same_plans(network, places, limit)
   hubs = @hubs_within(lengths, places, limit, budget) else fail MeasureError.too_large
   plan = @tighten(lengths, places, budget, Plan { new_hubs: hubs, longest_journey: limit })
   proof suits_budget(network, places, budget, plan)

@@ -413,6 +413,31 @@ pub spec fn Network.is_best_for_budget(self, plan: Plan, budget: Int) -> Bool {
   }
 }
 
+pub spec fn Network.is_out_of_reach(self, limit: Int, node: Int) -> Bool {
+  @needs_hub(limit, node) and every site in 0..@tree.node_count {
+    if is_allowed(@tree, @sites, site) { @tree.distance(@lengths, node, site) > limit }
+  }
+}
+
+// Whether none of the first `size` nodes is out of reach.
+pub spec fn Network.reaches_first(self, limit: Int, size: Int) -> Bool {
+  every node in 0..size { not @is_out_of_reach(limit, node) }
+}
+
+// Whether a node counts, and no hub is open or can be opened.
+pub spec fn Network.lacks_hub(self, budget: Int) -> Bool {
+  (any node in 0..@tree.node_count { amount_at(@weights, node) > 0 })
+    and @open.size == 0
+    and (budget == 0 or every site in 0..@tree.node_count { not is_allowed(@tree, @sites, site) })
+}
+
+// Whether any plan within a budget has a longest journey that fits in an Int.
+pub spec fn Network.has_plan_that_fits(self, budget: Int) -> Bool {
+  any new_hubs: List<Int> {
+    new_hubs.size <= budget and @is_plan(new_hubs, Int.max_value())
+  }
+}
+
 // Whether a call of `cross` returns this branch, and doesn't fail, panic or run forever. The next
 // two say the same of the other functions.
 pub spec fn crosses<Answer: Owned, Branch: Owned, E>(

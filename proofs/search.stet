@@ -109,3 +109,23 @@ proof fn suits_limit(network: Network, places: [Place], limit: Int, budget: Int,
   suits_budget(network, places, budget, plan)
   has_same_plans(network, places, limit)
 }
+
+proof fn has_same_reach(network: Network, places: [Place], limit: Int) {
+  require network.has_survey(places), fits(limit)
+  require every node in 0..places.size {
+    has_nearest_site(network.tree, network.lengths, places, node)
+  }
+
+  claim every node, place in places {
+    network.is_out_of_reach(limit, node)
+      == (is_in_need(places, limit, node)
+        and not (place.to_site is some(distance) and distance <= limit))
+  } by {
+    has_same_needs(network, places, limit)
+  }
+}
+
+proof fn has_no_plan(network: Network, budget: Int) {
+  require network.lacks_hub(budget)
+  claim not network.has_plan_that_fits(budget)
+}
