@@ -122,7 +122,6 @@ pub fn Tree.plan_for_budget(
     if sites?.size != 0 { prove is_allowed(self, sites, sites?.first() else 0) }
   }
 
-  proof if network.lacks_hub(budget) { has_no_plan(network, budget) }
   if open.is_empty() and not can_build and places.any(place => place.counts) {
     fail HubError.no_hub
   }
@@ -177,7 +176,6 @@ fn Tree.survey(self, lengths: [Int]?, weights: [Int]?, open: [Int], sites: [Int]
   )
 
   proof surveys_sites(self, lengths, is_site, to_site, places)
-  proof surveys_open_hubs(self, lengths, open, is_open, to_open)
   places
 }
 
@@ -278,6 +276,8 @@ fn Tree.tighten(self, lengths: [Int]?, places: [Place], budget: Int, take start:
   var best = start, lowest = 0
   while lowest < best.longest_journey {
     invariant 0 <= lowest <= best.longest_journey <= (old start).longest_journey
+
+    // The budget is enough for `best`, and isn't enough for a limit just below `lowest`.
     invariant is_affordable(self, lengths, places, budget, best)
     invariant lowest == 0 or is_over_budget(self, lengths, places, lowest - 1, budget)
     decreases best.longest_journey - lowest
@@ -307,7 +307,6 @@ fn Tree.hubs_within(self, lengths: [Int]?, places: [Place], limit: Int, budget: 
     is_over_budget(self, lengths, places, limit, budget)
   }
 
-  proof needs_reach(self, lengths, places, limit)
   if first_out_of_reach(places, limit) is not none { return none }
   hubs = @fewest_hubs(lengths, places, limit)
   if hubs.size <= budget { hubs } else { none }

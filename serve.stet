@@ -98,11 +98,6 @@ pub fn Tree.serve(self, hubs: [Int], lengths: [Int]? = none, weights: [Int]? = n
   proof routes_stay_in_areas(self, hubs, lengths, routes)
   served = @weigh_areas(routes, weights)
   proof areas_are_right(self, hubs, lengths, weights, routes, served)
-  proof filter_same(
-    range_list(0, @node_count),
-    node => hubs.has(node),
-    node => is_hub.get(node) == true,
-  )
   areas = list_areas(is_hub, routes, served.answers)
   link_weights =
     List.filled_by(@links.size, link => carried(routes, link, @links[link], served.sides[link]))
@@ -119,12 +114,7 @@ fn marked(nodes: [Int], node_count: Size) -> List<Bool> {
   claim result.size == node_count and every node, mark in result { mark == nodes.has(node) }
 
   var is_marked = List.filled(node_count, false)
-  for at, node in nodes {
-    invariant is_marked.size == node_count
-      and every other, mark in is_marked { mark == nodes[..at].has(other) }
-
-    is_marked[node] = true
-  }
+  for node in nodes { is_marked[node] = true }
 
   is_marked
 }
@@ -139,8 +129,6 @@ fn check_total(weights: [Int]?, node_count: Size) {
 
   var total = 0
   for node in 0..node_count {
-    invariant total == total_weight(weights, node)
-
     proof grows_with_size(node + 1, node_count, other => amount_at(weights, other))
     total = add(total, amount(weights, node))
   }
@@ -222,10 +210,6 @@ fn list_areas(is_hub: [Bool], routes: [Route], area_weights: [Int]) -> List<Area
 
   var areas = List<Area>()
   for hub, route in routes {
-    invariant areas.map(area => area.hub)
-      == range_list(0, hub).filter(node => is_hub.get(node) == true)
-    invariant every area in areas { is_listed(routes, area_weights, area) }
-
     if is_hub[hub] {
       areas.push(Area { hub, weight: if route.hub == hub { area_weights[hub] } else { 0 } })
     }
@@ -264,8 +248,6 @@ fn find_worst_served(routes: [Route], weights: [Int]?) -> Int? {
 
   var worst: Int? = none
   for node, route in routes {
-    invariant is_worst_served(weights, routes[..node], worst)
-
     is_worse = if worst is some(other) { route.journey > routes[other].journey } else { true }
     if is_worse and amount(weights, node) > 0 { worst = node }
   }

@@ -33,8 +33,6 @@ proof fn ends_at_border(
   if size > 0 {
     ends_at_border(tree, weights, routes, crossing, size - 1)
     separates_own_ends(tree, crossing.link, crossing.link)
-    prove not is_on_route(tree, routes, crossing.link, crossing.to)
-    prove not is_on_route(tree, routes, crossing.link, size - 1)
   }
 }
 
@@ -86,14 +84,6 @@ proof fn shares_stay_right(tree: Tree, weights: [Int]?, routes: [Route]) {
     }
   } by {
     ends_at_border(tree, weights, routes, call.crossing, routes.size)
-  }
-
-  prove every call: CombineCall<Int> {
-    if call.is_fair(tree, (node, nodes, weight) => is_share(weights, routes, node, nodes, weight)) {
-      is_share(weights, routes, call.node, call.nodes, call.a + call.b)
-    }
-  } by {
-    combines_shares(weights, routes, call, routes.size)
   }
 
   prove every call: FinishCall<Int> {
@@ -168,7 +158,6 @@ proof fn shares_never_stop(tree: Tree, weights: [Int]?, routes: [Route]) {
     }
   } by {
     finishes_share(weights, routes, call, routes.size)
-    is_a_share(weights, routes, hub_of(routes, call.node), call.nodes, routes.size)
   }
 
   shares_stay_right(tree, weights, routes)
@@ -182,13 +171,6 @@ proof fn shares_never_stop(tree: Tree, weights: [Int]?, routes: [Route]) {
   )
 }
 
-proof fn weighs_same(weights: [Int]?, size: Int, first: fn(Int) -> Bool, second: fn(Int) -> Bool) {
-  require size >= 0, every node in 0..size { first(node) == second(node) }
-  claim weight_where(weights, size, first) == weight_where(weights, size, second)
-
-  if size > 0 { weighs_same(weights, size - 1, first, second) }
-}
-
 // A hub that serves any node serves itself.
 proof fn serves_itself(tree: Tree, hubs: [Int], lengths: [Int]?, routes: [Route], node: Int) {
   require has_no_negative(lengths), every hub in hubs { 0 <= hub < tree.node_count }
@@ -196,8 +178,6 @@ proof fn serves_itself(tree: Tree, hubs: [Int], lengths: [Int]?, routes: [Route]
   claim hub_of(routes, routes[node].hub) == routes[node].hub
 
   spec hub = routes[node].hub
-  prove is_as_good(tree, lengths, node, routes[node], routes[hub].hub)
-  prove is_as_good(tree, lengths, hub, routes[hub], hub)
   is_a_distance(tree, lengths, hub, routes[hub].hub)
   no_shortcut(tree, lengths, node, hub, routes[hub].hub)
 }
@@ -248,13 +228,6 @@ proof fn weighs_side(tree: Tree, weights: [Int]?, routes: [Route], link: Int, en
   require is_on_route(tree, routes, link, end)
   claim carried_by(tree, weights, routes, link)
     == share_of(weights, routes, hub_of(routes, end), side_of(tree, link, end), routes.size)
-
-  weighs_same(
-    weights,
-    routes.size,
-    node => is_on_route(tree, routes, link, node),
-    node => side_of(tree, link, end).has(node) and hub_of(routes, node) == hub_of(routes, end),
-  )
 }
 
 proof fn weighs_unused(tree: Tree, weights: [Int]?, routes: [Route], link: Int) {
@@ -292,6 +265,7 @@ proof fn areas_are_right(
     if is_on_route(tree, routes, link, ends.0) {
       weighs_side(tree, weights, routes, link, ends.0)
     } else if is_on_route(tree, routes, link, ends.1) {
+      // The same holds from the other end.
       weighs_side(tree, weights, routes, link, ends.1)
     } else {
       weighs_unused(tree, weights, routes, link)
@@ -312,10 +286,4 @@ proof fn journeys_add_up(weights: [Int]?, routes: [Route], size: Int) {
   require has_no_negative(weights), every route in routes { route.journey >= 0 }
   require 0 <= size <= routes.size
   claim total_journey_of(weights, routes, size) <= total_journey_of(weights, routes, routes.size)
-
-  grows_with_size(
-    size,
-    routes.size,
-    node => amount_at(weights, node) * (routes.get(node)?.journey else 0),
-  )
 }

@@ -76,7 +76,6 @@ proof fn gathers_side(tree: Tree, at: Int, node: Int) {
     stays_with_root(tree, at, tree.inward.size, place)
     stays_with_root(tree, at, tree.inward.size, step.to)
     ends_at_root(tree, place)
-    ends_at_root(tree, step.to)
     separates_own_ends(tree, step.link, step.link)
   }
 }
@@ -169,12 +168,6 @@ proof fn starts_covering(
 ) {
   require can_cover(tree, lengths, places, limit), are_first_demands(places, limit, demands)
   claim is_covering(tree, lengths, places, limit, 0, [], demands)
-
-  prove every node in 0..places.size {
-    tree.distance(lengths, node, node) == 0 and has_nearest_site(tree, lengths, places, node)
-  } by {
-    is_a_distance(tree, lengths, node, node)
-  }
 }
 
 proof fn covers_via(
@@ -195,13 +188,6 @@ proof fn covers_via(
   if hubs.first_where(hub => tree.distance(lengths, stop, hub) <= rest) is some(hub) {
     no_shortcut(tree, lengths, node, stop, hub)
   }
-}
-
-proof fn covers_more(tree: Tree, lengths: [Int]?, hubs: [Int], site: Int, limit: Int, node: Int) {
-  claim is_covered(tree, lengths, hubs + [site], limit, node)
-    == (is_covered(tree, lengths, hubs, limit, node) or tree.distance(lengths, node, site) <= limit)
-
-  prove (hubs + [site])[hubs.size] == site
 }
 
 spec fn after_building(places: [Place], demands: [Demand], node: Int) -> [Demand] {
@@ -228,21 +214,12 @@ proof fn covers_by_building(
   spec next = after_building(places, demands, node)
   claim is_covering(tree, lengths, places, limit, at, hubs + [site], next)
 
-  prove has_nearest_site(tree, lengths, places, node)
-  prove is_sound(tree, lengths, hubs, node, places[node], demands[node])
-  prove every other, demand in next {
-    is_sound(tree, lengths, hubs + [site], other, places[other], demand)
-  } by {
-    covers_more(tree, lengths, hubs, site, demand.to_hub else 0, other)
-  }
-
   prove every other in 0..places.size {
     if is_in_need(places, limit, other) {
       is_covered(tree, lengths, hubs + [site], limit, other)
         or is_waiting(tree, lengths, limit, at, next, other)
     }
   } by {
-    covers_more(tree, lengths, hubs, site, limit, other)
     no_shortcut(tree, lengths, other, node, site)
   }
 }
@@ -280,9 +257,6 @@ proof fn covers_by_moving(
   claim is_covering(tree, lengths, places, limit, at + 1, hubs, next)
 
   spec to_hub = demands[step.from].to_hub else 0
-  prove has_nearest_site(tree, lengths, places, step.to)
-  prove is_sound(tree, lengths, hubs, step.from, places[step.from], demands[step.from])
-  prove is_sound(tree, lengths, hubs, step.to, places[step.to], demands[step.to])
   prove is_sound(tree, lengths, hubs, step.to, places[step.to], next[step.to]) by {
     crosses_length(tree, lengths, step, step.from)
     is_a_distance(tree, lengths, step.from, step.from)
@@ -313,7 +287,6 @@ proof fn ends_covered(
   require demands[0].unmet() is none
   claim covers(tree, lengths, places, limit, hubs)
 
-  prove is_sound(tree, lengths, hubs, 0, places[0], demands[0])
   prove every node in 0..places.size {
     if is_in_need(places, limit, node) { is_covered(tree, lengths, hubs, limit, node) }
   } by {

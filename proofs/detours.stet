@@ -6,17 +6,6 @@ proof fn is_a_distance(tree: Tree, lengths: [Int]?, a: Int, b: Int) {
   require has_no_negative(lengths)
   claim tree.distance(lengths, a, b) >= 0 and tree.distance(lengths, a, a) == 0
   claim tree.distance(lengths, a, b) == tree.distance(lengths, b, a)
-
-  is_never_negative(tree, lengths, a, b)
-}
-
-// A link's part in the distance between two nodes.
-spec fn length_between(tree: Tree, lengths: [Int]?, link: Int, a: Int, b: Int) -> Int {
-  if separates(tree.links, link, a, b) { amount_at(lengths, link) } else { 0 }
-}
-
-spec fn distance_by(tree: Tree, lengths: [Int]?, size: Int, a: Int, b: Int) -> Int {
-  range_list(0, size).sum(link => length_between(tree, lengths, link, a, b))
 }
 
 // Whether no link has a stop on one side, and both the start and the end on the other.
@@ -26,27 +15,12 @@ spec fn is_on_the_way(tree: Tree, a: Int, stop: Int, b: Int) -> Bool {
   }
 }
 
-proof fn adds_legs(tree: Tree, lengths: [Int]?, size: Int, a: Int, stop: Int, b: Int) {
-  require has_no_negative(lengths), 0 <= size <= tree.links.size
-
-  spec legs = distance_by(tree, lengths, size, a, stop) + distance_by(tree, lengths, size, stop, b)
-  claim distance_by(tree, lengths, size, a, b) <= legs
-  claim if is_on_the_way(tree, a, stop, b) { distance_by(tree, lengths, size, a, b) == legs }
-
-  if size > 0 { adds_legs(tree, lengths, size - 1, a, stop, b) }
-}
-
 proof fn no_shortcut(tree: Tree, lengths: [Int]?, a: Int, stop: Int, b: Int) {
   require has_no_negative(lengths)
 
   spec legs = tree.distance(lengths, a, stop) + tree.distance(lengths, stop, b)
   claim tree.distance(lengths, a, b) <= legs
   claim if is_on_the_way(tree, a, stop, b) { tree.distance(lengths, a, b) == legs }
-
-  adds_legs(tree, lengths, tree.links.size, a, stop, b)
-  prove tree.distance(lengths, a, b) == distance_by(tree, lengths, tree.links.size, a, b)
-  prove tree.distance(lengths, a, stop) == distance_by(tree, lengths, tree.links.size, a, stop)
-  prove tree.distance(lengths, stop, b) == distance_by(tree, lengths, tree.links.size, stop, b)
 }
 
 // Whether a node is across both links from where the other one is.
@@ -63,11 +37,6 @@ proof fn none_beyond_both(tree: Tree, first: Int, second: Int, node: Int) {
   claim not is_beyond_both(tree, first, second, node)
 
   has_no_fault(tree)
-  prove every ends in tree.links {
-    is_beyond_both(tree, first, second, ends.0) == is_beyond_both(tree, first, second, ends.1)
-  } by {
-    crosses_one_cut(tree)
-  }
 
   spreads(tree.links, tree.links.size, at => is_beyond_both(tree, first, second, at), node)
   spreads(
@@ -92,13 +61,10 @@ proof fn passes_end(tree: Tree, lengths: [Int]?, link: Int, a: Int, end: Int, b:
     not (separates(tree.links, other, a, end) and separates(tree.links, other, end, b))
   } by {
     if other != link {
-      separates_own_ends(tree, other, link)
       none_beyond_both(tree, link, other, a)
       none_beyond_both(tree, link, other, b)
     }
   }
-
-  no_shortcut(tree, lengths, a, end, b)
 }
 
 // Crossing a link adds its length for each node that's behind it, and takes it off for the others.

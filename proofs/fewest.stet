@@ -123,10 +123,6 @@ proof fn starts_thrifty(
 
   spec evidence = Evidence { witnesses: [], neediest: range_list(0, places.size) }
   claim is_thrifty(tree, lengths, places, limit, 0, [], demands, evidence)
-
-  prove every node in 0..places.size { tree.distance(lengths, node, node) == 0 } by {
-    is_a_distance(tree, lengths, node, node)
-  }
 }
 
 // Whether the nodes that wait here can't go on, since this is node 0 at the end, or since no site
@@ -172,7 +168,6 @@ proof fn is_cornered(
     gathers_side(tree, at, site)
     moves_away(tree, lengths, at, waiting)
     passes_end(tree, lengths, step.link, waiting, step.to, site)
-    prove has_nearest_site(tree, lengths, places, step.to)
   }
 }
 
@@ -193,8 +188,6 @@ proof fn takes_more(
       == (is_taken(tree, lengths, places, limit, witnesses, site)
         or can_serve(tree, lengths, places, limit, site, waiting))
   }
-
-  prove (witnesses + [waiting])[witnesses.size] == waiting
 }
 
 proof fn builds_thriftily(
@@ -230,9 +223,6 @@ proof fn builds_thriftily(
 
   spec (waiting, slack) = (evidence.neediest[node], demands[node].slack else 0)
   spec witnesses = evidence.witnesses + [waiting]
-  prove not has_been_left(tree, at, node)
-  prove is_neediest(tree, lengths, places, limit, at, evidence.witnesses, node, slack, waiting)
-  prove has_nearest_site(tree, lengths, places, node)
   takes_more(tree, lengths, places, limit, evidence.witnesses, waiting)
 
   // If a taken site could serve it, then so could the hub that matches that site.
@@ -280,7 +270,6 @@ proof fn meets_at_end(tree: Tree, lengths: [Int]?, at: Int, a: Int, b: Int) {
   }
 
   gathers_side(tree, at, a)
-  gathers_side(tree, at, b)
   is_a_distance(tree, lengths, b, step.to)
   if separates(tree.links, step.link, a, b) { passes_end(tree, lengths, step.link, a, step.to, b) }
 }
@@ -304,7 +293,6 @@ proof fn moves_thriftily(
   claim is_thrifty(tree, lengths, places, limit, at + 1, hubs, next, after)
 
   spec witnesses = evidence.witnesses
-  prove not has_been_left(tree, at, step.from) and not has_been_left(tree, at, step.to)
   prove every site in 0..places.size {
     if is_taken(tree, lengths, places, limit, witnesses, site) {
       is_matched(tree, lengths, at + 1, next, site)
@@ -315,10 +303,6 @@ proof fn moves_thriftily(
 
   if next[step.to].slack is some(slack) {
     spec waiting = after.neediest[step.to]
-    spec source = if next[step.to].slack == demands[step.to].slack { step.to } else { step.from }
-    spec earlier = demands[source].slack else 0
-    prove is_neediest(tree, lengths, places, limit, at, witnesses, source, earlier, waiting)
-    moves_away(tree, lengths, at, waiting)
     prove every site in 0..places.size {
       if gathered_at(tree, at + 1, site) == step.to
           and is_taken(tree, lengths, places, limit, witnesses, site)
@@ -326,41 +310,7 @@ proof fn moves_thriftily(
         tree.distance(lengths, site, step.to) <= slack
       }
     } by {
-      prove is_matched(tree, lengths, at, demands, site)
       meets_at_end(tree, lengths, at, waiting, site)
-    }
-
-    prove is_neediest(tree, lengths, places, limit, at + 1, witnesses, step.to, slack, waiting)
-  }
-
-  prove every node, demand in next {
-    if not has_been_left(tree, at + 1, node) and demand.slack is some(slack) {
-      is_neediest(
-        tree,
-        lengths,
-        places,
-        limit,
-        at + 1,
-        witnesses,
-        node,
-        slack,
-        after.neediest[node],
-      )
-    }
-  } by {
-    if node != step.to {
-      prove node != step.from and not has_been_left(tree, at, node)
-      prove is_neediest(
-        tree,
-        lengths,
-        places,
-        limit,
-        at,
-        witnesses,
-        node,
-        demand.slack else 0,
-        evidence.neediest[node],
-      )
     }
   }
 }
@@ -395,11 +345,6 @@ proof fn witnesses_show_fewest(
   prove every other: List<Int> {
     if covers(tree, lengths, places, limit, other) { other.size >= hubs.size }
   } by {
-    prove every witness in witnesses {
-      at = first_within(tree, lengths, other, limit, witness)
-      0 <= at < other.size and can_serve(tree, lengths, places, limit, other[at], witness)
-    }
-
     pigeonhole_in_range(
       witnesses,
       witness => first_within(tree, lengths, other, limit, witness),

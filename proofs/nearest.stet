@@ -108,9 +108,7 @@ proof fn nearest_are_right(tree: Tree, is_hub: [Bool], lengths: [Int]?, routes: 
     extends_nearest(tree, is_hub, lengths, call)
   }
 
-  prove every node in 0..tree.node_count { tree.distance(lengths, node, node) == 0 } by {
-    is_a_distance(tree, lengths, node, node)
-  }
+  prove every node in 0..tree.node_count { tree.distance(lengths, node, node) == 0 }
 
   counts_each_node_once<Route?, Route?>(
     tree,
@@ -139,8 +137,6 @@ proof fn routes_are_right(
   require are_marks_of(tree, hubs, is_hub), routes.size == tree.node_count
   require every node, route in routes { is_nearest(tree, is_hub, lengths, node, route) }
   claim are_routes(tree, hubs, lengths, routes)
-
-  prove every hub in hubs { is_hub[hub] }
 }
 
 // If a node on the way had a better hub, that one would be better for the whole route too.
@@ -157,9 +153,6 @@ proof fn shares_hub(
   require are_routes(tree, hubs, lengths, routes)
   require is_on_route(tree, routes, link, node), is_end_of(tree, link, end)
   claim hub_of(routes, end) == hub_of(routes, node)
-
-  prove is_as_good(tree, lengths, node, routes[node], routes[end].hub)
-  prove is_as_good(tree, lengths, end, routes[end], routes[node].hub)
 
   passes_end(tree, lengths, link, node, end, routes[node].hub)
   no_shortcut(tree, lengths, node, end, routes[end].hub)
@@ -195,8 +188,6 @@ proof fn finds_journeys(
   claim every node in 0..tree.node_count {
     (routes[node] is not none) == fits(journey_to(tree, hubs, lengths, node))
   }
-
-  prove every hub in hubs { is_hub[hub] }
 }
 
 proof fn totals_journeys(
@@ -215,10 +206,4 @@ proof fn totals_journeys(
     == total_journey_to(tree, hubs, lengths, weights)
 
   prove every node, route in routes { route.journey == journey_to(tree, hubs, lengths, node) }
-
-  sum_same(
-    range_list(0, routes.size),
-    node => amount_at(weights, node) * (routes.get(node)?.journey else 0),
-    node => amount_at(weights, node) * journey_to(tree, hubs, lengths, node),
-  )
 }

@@ -35,21 +35,6 @@ spec fn is_tightest(tree: Tree, lengths: [Int]?, places: [Place], budget: Int, p
     and (longest_journey == 0 or is_over_budget(tree, lengths, places, longest_journey - 1, budget))
 }
 
-// No hubs keep to a limit at which a node is out of reach.
-proof fn needs_reach(tree: Tree, lengths: [Int]?, places: [Place], limit: Int) {
-  require knows_sites(tree, lengths, places), 0 <= limit <= Int.max_value()
-  claim every hubs: List<Int> {
-    if covers(tree, lengths, places, limit, hubs) { can_cover(tree, lengths, places, limit) }
-  } by {
-    prove every node, place in places {
-      if is_in_need(places, limit, node) { place.to_site is some(distance) and distance <= limit }
-    } by {
-      prove has_nearest_site(tree, lengths, places, node)
-      prove is_covered(tree, lengths, hubs, limit, node)
-    }
-  }
-}
-
 proof fn sorts_plan(
   tree: Tree,
   lengths: [Int]?,
@@ -62,24 +47,10 @@ proof fn sorts_plan(
   require sorted.longest_journey == unsorted.longest_journey
   require is_permutation(sorted.new_hubs, unsorted.new_hubs)
   claim is_affordable(tree, lengths, places, budget, sorted)
-
-  permutation_size(sorted.new_hubs, unsorted.new_hubs)
-  permutation_distinct(sorted.new_hubs, unsorted.new_hubs, hub => hub)
-  permutation_has_same_items(sorted.new_hubs, unsorted.new_hubs)
-  permutation_has_same_items(unsorted.new_hubs, sorted.new_hubs)
 }
 
 spec fn Network.has_survey(self, places: [Place]) -> Bool {
   is_survey(@tree, @lengths, @weights, @open, @sites, places)
-}
-
-proof fn has_same_needs(network: Network, places: [Place], limit: Int) {
-  require network.has_survey(places), fits(limit)
-  claim every node in 0..places.size {
-    is_in_need(places, limit, node) == network.needs_hub(limit, node)
-  } by {
-    prove is_nearest_open(network.tree, network.lengths, network.open, node, places[node].to_open)
-  }
 }
 
 proof fn has_same_plans(network: Network, places: [Place], limit: Int) {
@@ -87,17 +58,12 @@ proof fn has_same_plans(network: Network, places: [Place], limit: Int) {
   claim every hubs: List<Int> {
     network.is_plan(hubs, limit) == covers(network.tree, network.lengths, places, limit, hubs)
   }
-
-  has_same_needs(network, places, limit)
 }
 
 proof fn suits_budget(network: Network, places: [Place], budget: Int, plan: Plan) {
   require network.has_survey(places),
     is_tightest(network.tree, network.lengths, places, budget, plan)
   claim network.is_true(plan) and network.is_best_for_budget(plan, budget)
-
-  has_same_plans(network, places, plan.longest_journey)
-  has_same_plans(network, places, plan.longest_journey - 1)
 }
 
 proof fn suits_limit(network: Network, places: [Place], limit: Int, budget: Int, plan: Plan) {
@@ -105,9 +71,6 @@ proof fn suits_limit(network: Network, places: [Place], limit: Int, budget: Int,
   require is_over_budget(network.tree, network.lengths, places, limit, budget - 1)
   require is_tightest(network.tree, network.lengths, places, budget, plan)
   claim network.is_true(plan) and network.is_best_for_limit(plan, limit)
-
-  suits_budget(network, places, budget, plan)
-  has_same_plans(network, places, limit)
 }
 
 proof fn has_same_reach(network: Network, places: [Place], limit: Int) {
@@ -120,12 +83,5 @@ proof fn has_same_reach(network: Network, places: [Place], limit: Int) {
     network.is_out_of_reach(limit, node)
       == (is_in_need(places, limit, node)
         and not (place.to_site is some(distance) and distance <= limit))
-  } by {
-    has_same_needs(network, places, limit)
   }
-}
-
-proof fn has_no_plan(network: Network, budget: Int) {
-  require network.lacks_hub(budget)
-  claim not network.has_plan_that_fits(budget)
 }

@@ -76,23 +76,7 @@ proof fn surveys_sites(
       and place.site == routes[node]?.hub
   }
 
-  claim every node in 0..places.size { has_nearest_site(tree, lengths, places, node) } by {
-    prove is_nearest(tree, is_site, lengths, node, routes[node])
-    is_a_distance(tree, lengths, node, routes[node]?.hub else node)
-  }
-}
-
-proof fn surveys_open_hubs(
-  tree: Tree,
-  lengths: [Int]?,
-  open: [Int],
-  is_open: [Bool],
-  routes: [Route?],
-) {
-  require are_marks_of(tree, open, is_open), are_nearest(tree, is_open, lengths, routes)
-  claim every node, route in routes { is_nearest_open(tree, lengths, open, node, route?.journey) }
-
-  prove every hub in open { is_open[hub] }
+  claim every node in 0..places.size { has_nearest_site(tree, lengths, places, node) }
 }
 
 // Whether no node is out of reach.
