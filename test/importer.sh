@@ -102,8 +102,16 @@ fn last_nodes(tree: Tree) -> Folded<Int> fails MetTwice {
   folded
 }
 
+// A planner can rely on what's claimed of a plan: one hub, at the only site that they allow.
+fn only_site(tree: Tree) -> List<Int> {
+  claim if succeeds { result.size <= 1 and every hub in result { hub == 0 } }
+
+  tree.plan_for_budget(1, sites: [0]).new_hubs
+}
+
 fn main() {
   tree = Tree(3, [(0, 1), (1, 2)])
+  Console.print("{only_site(tree)} {tree.plan_for_limit(1).new_hubs} {tree.serve([1]).total_journey}")
   Console.print("{shapes(tree).answers} {first_total(tree)} {last_nodes(tree).answers}")
 }
 END
