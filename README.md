@@ -101,7 +101,13 @@ With m links, there are 2m calls of `cross`, 3m + 1 of `finish` and at most 3m o
 
 **A rebuilt tree.** It has the root that you asked for. Every other node hangs from its parent by one of the tree's links, one level deeper, and no link is left out. `children` has just the nodes that hang from a node, in order, and `order` has every node once, depth first. For Int and float scores, `rooted_at_lowest` rebuilds the tree around the first node with the lowest. A NaN never wins over a number, and node 0 wins if every score is a NaN.
 
-None of those calls panics, given lists of the right size and a root that's a node.
+**Serving.** Each node goes to the lowest of its nearest hubs, with the right journey and first link. Every node along its route has that same hub. The other fields of a `Service` are exactly as in their table.
+
+**A plan.** Its new hubs are allowed sites, in order and with no repeats. It keeps to your limit or budget, and states its true longest journey. No other list of allowed sites beats it, on the first aim or, in a tie, on the second.
+
+**When serving or planning fails.** Each call fails exactly when one of the reasons in the table applies, and with the first that does.
+
+None of those calls panics, given lists of the right size and roots, hubs and sites that are nodes.
 
 **A fold of your own,** when it returns:
 - If `combine` ignores order and grouping, each node's answer and both sides of each link equal a separate recursive fold (`separate_fold`, in terms.stet). Your functions may fail or panic. The separate fold is then made with *models* of them, which always return and agree with yours whenever yours do, as `+%` does with `+`. It's the model of `combine` that has to ignore order and grouping.
@@ -125,8 +131,9 @@ A list of the wrong size, or a root, hub or site that isn't a node, panics. Noth
 
 ## What's only tested
 - Folds whose functions have effects, such as changing a variable. The claims about answers leave those out.
-- That an overflow is reported as `too_large`, and not as another `MeasureError`.
+- That a ready-made fold reports an overflow as `too_large`, and not as another `MeasureError`.
+- That order and repeats in `open` or `sites` don't change which of several tied plans you get.
 - Scores of other types, and the wording of each refusal.
 - Time. The proofs count calls of your functions, and not other work. test/large.stet runs each call on a million nodes, and prints how long it took.
 
-The tests also compare trees, folds and rebuilt trees with plain versions, which would catch a slip in the terms that the claims are written in.
+The tests also compare trees, folds, rebuilt trees and services with plain versions, and plans with every choice of sites on up to 9 nodes. That would catch a slip in the terms that the claims are written in.

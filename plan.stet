@@ -138,10 +138,10 @@ pub fn Tree.plan_for_budget(
 // doesn't fit in an Int, which puts it beyond any limit.
 data Place {
   counts: Bool,
-  is_site: ProofOnly<Bool>,
-  to_open: Int?,  // The distance to the nearest open hub.
-  to_site: Int?,  // The distance to the nearest allowed site,
-  site: Int?,     // and which that is.
+  is_site: ProofOnly<Bool>,  // The claims use this to say which plans are allowed.
+  to_open: Int?,             // The distance to the nearest open hub.
+  to_site: Int?,             // The distance to the nearest allowed site,
+  site: Int?,                // and which that is.
 }
 
 fn Place.new(weight: Int, is_site: Bool, to_open: Route?, to_site: Route?) -> Place {

@@ -115,7 +115,6 @@ fn marked(nodes: [Int], node_count: Size) -> List<Bool> {
 
   var is_marked = List.filled(node_count, false)
   for node in nodes { is_marked[node] = true }
-
   is_marked
 }
 
