@@ -80,7 +80,7 @@ A call fails for the first of these that applies:
 | `HubError.out_of_reach(node)` | A counting node has no open hub or allowed site within the limit. It names the first. |
 | `MeasureError.too_large` | A number in the answer doesn't fit in an Int or, for `serve`, the total weight doesn't. No other distance causes a failure. |
 
-Serving takes linear time, which is 0.2 to 0.3 s on a million nodes. A plan makes up to 64 linear passes, however many hubs it needs, and takes 0.2 to 2.5 s.
+Serving takes linear time, which is 0.2 to 0.3 s on a million nodes. A plan makes up to 64 linear passes, however many hubs it needs, and takes 0.2 to 4 s.
 
 ## Writing a fold
 A fold has two types, written `fold<Answer, Branch>`, which are often the same.
