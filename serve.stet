@@ -147,19 +147,30 @@ fn all_in_range(routes: [Route?]) -> List<Route> {
 
 // Each node's route to its nearest hub, or none if no hub's distance fits in an Int. A route that
 // grows too long is dropped, and isn't a failure, since a nearer hub may still turn up.
+//
+// This isn't a fold, where each node would choose by itself. Here a node only ever takes a route
+// that its neighbor keeps, so areas stay connected however ties are broken.
 fn Tree.nearest(self, is_hub: [Bool], lengths: [Int]?) -> List<Route?> {
   proved require is_hub.size == @node_count
   proved require has_size(lengths, @links.size) and has_no_negative(lengths)
   claim are_nearest(self, is_hub, lengths, result)
 
-  routes = @fold<Route?, Route?>(
-    (route, crossing) => extended(route, crossing.link, amount(lengths, crossing.link)),
-    nearer,
-    (node, branches) => nearest_at(is_hub, node, branches else none),
-  )
+  var routes = List<Route?>.filled_by(@node_count, node => own_route(is_hub, node))
+  for crossing in @inward { offer(edit routes, lengths, crossing) }
+  for crossing in reverse @inward { offer(edit routes, lengths, crossing.reversed()) }
+  routes
+}
 
-  proof nearest_are_right(self, is_hub, lengths, routes)
-  routes.answers
+// Even a hub may leave this for another route, since another hub may be 0 away.
+fn own_route(is_hub: [Bool], node: Int) -> Route? {
+  if is_hub[node] { Route { hub: node, journey: 0 } } else { none }
+}
+
+// Offers one node's route to its neighbor, unless it already leads through that neighbor.
+fn offer(edit routes: [Route?], lengths: [Int]?, crossing: Crossing) {
+  Crossing { link, from, to } = crossing
+  if routes[from]?.first_link == link { return }
+  routes[to] = nearer(routes[to], extended(routes[from], link, amount(lengths, link)))
 }
 
 fn extended(route: Route?, link: Size, length: Int) -> Route? {
@@ -171,11 +182,6 @@ fn nearer(first: Route?, second: Route?) -> Route? {
   a = first else return second
   b = second else return first
   if a.journey < b.journey or (a.journey == b.journey and a.hub < b.hub) { a } else { b }
-}
-
-// Even a hub has to compare, since a lower one may be 0 away.
-fn nearest_at(is_hub: [Bool], node: Int, onward: Route?) -> Route? {
-  if is_hub[node] { nearer(Route { hub: node, journey: 0 }, onward) } else { onward }
 }
 
 // From each root, the weight of the nodes that share its hub. An area is one connected piece, so

@@ -1,28 +1,6 @@
-// Why the fold finds each node's nearest hub.
+// Why the two passes find each node's nearest hub.
 
 part of reroot
-
-// Whether this is the route to the first of the nearest hubs among some nodes. It's none just if no
-// distance to one fits.
-spec fn is_nearest_of(
-  tree: Tree,
-  is_hub: [Bool],
-  lengths: [Int]?,
-  node: Int,
-  nodes: Marks,
-  found: Route?,
-) -> Bool {
-  (if found is some(route) {
-    is_hub.get(route.hub) == true
-      and nodes.has(route.hub)
-      and follows_path(tree, lengths, node, route)
-  } else {
-    true
-  })
-    and every hub, is_one in is_hub {
-      if is_one and nodes.has(hub) { is_no_better(tree, lengths, node, found, hub) }
-    }
-}
 
 spec fn is_no_better(tree: Tree, lengths: [Int]?, node: Int, found: Route?, hub: Int) -> Bool {
   if found is some(route) {
@@ -46,79 +24,6 @@ spec fn is_nearest(tree: Tree, is_hub: [Bool], lengths: [Int]?, node: Int, found
 spec fn are_nearest(tree: Tree, is_hub: [Bool], lengths: [Int]?, routes: [Route?]) -> Bool {
   routes.size == tree.node_count
     and every node, found in routes { is_nearest(tree, is_hub, lengths, node, found) }
-}
-
-proof fn extends_nearest(tree: Tree, is_hub: [Bool], lengths: [Int]?, call: CrossCall<Route?>) {
-  require is_hub.size == tree.node_count, has_size(lengths, tree.links.size)
-  require has_no_negative(lengths)
-  require call.is_fair(
-    tree,
-    (node, nodes, found) => is_nearest_of(tree, is_hub, lengths, node, nodes, found),
-  )
-
-  spec (link, from, to) = (call.crossing.link, call.crossing.from, call.crossing.to)
-  claim is_nearest_of(
-    tree,
-    is_hub,
-    lengths,
-    to,
-    call.nodes,
-    extended(call.answer, link, amount(lengths, link)),
-  )
-
-  prove every hub in 0..tree.node_count {
-    if call.nodes.has(hub) {
-      tree.distance(lengths, to, hub) == tree.distance(lengths, from, hub) + amount(lengths, link)
-        and tree.distance(lengths, from, hub) >= 0
-        and leads_to(tree.links, link, to, hub)
-    }
-  } by {
-    crosses_length(tree, lengths, call.crossing, hub)
-    is_a_distance(tree, lengths, from, hub)
-  }
-}
-
-proof fn nearest_are_right(tree: Tree, is_hub: [Bool], lengths: [Int]?, routes: Folded<Route?>) {
-  require is_hub.size == tree.node_count, has_size(lengths, tree.links.size)
-  require has_no_negative(lengths), is_hub.size <= 1 << 48
-  require is_fold_of<Route?, Route?>(
-    tree,
-    routes,
-    (route, crossing) => extended(route, crossing.link, amount(lengths, crossing.link)),
-    nearer,
-    (node, branches) => nearest_at(is_hub, node, branches else none),
-  )
-  claim are_nearest(tree, is_hub, lengths, routes.answers)
-
-  prove every call: CrossCall<Route?> {
-    if call.is_fair(
-      tree,
-      (node, nodes, found) => is_nearest_of(tree, is_hub, lengths, node, nodes, found),
-    ) {
-      is_nearest_of(
-        tree,
-        is_hub,
-        lengths,
-        call.crossing.to,
-        call.nodes,
-        extended(call.answer, call.crossing.link, amount(lengths, call.crossing.link)),
-      )
-    }
-  } by {
-    extends_nearest(tree, is_hub, lengths, call)
-  }
-
-  prove every node in 0..tree.node_count { tree.distance(lengths, node, node) == 0 }
-
-  counts_each_node_once<Route?, Route?>(
-    tree,
-    routes,
-    (route, crossing) => extended(route, crossing.link, amount(lengths, crossing.link)),
-    nearer,
-    (node, branches) => nearest_at(is_hub, node, branches else none),
-    (node, nodes, found) => is_nearest_of(tree, is_hub, lengths, node, nodes, found),
-    (node, nodes, found) => is_nearest_of(tree, is_hub, lengths, node, nodes, found),
-  )
 }
 
 spec fn are_marks_of(tree: Tree, nodes: [Int], is_marked: [Bool]) -> Bool {
