@@ -40,12 +40,21 @@ pub data Route {
 // A hub, and the total weight of the nodes that it serves.
 pub data Area { hub: Int, weight: Int }
 
-// Sends each node to its nearest hub, or to the lowest of those in a tie. A node counts if its
-// weight is above 0. Order and repeats in `hubs` make no difference.
-pub fn Tree.serve(self, hubs: [Int], lengths: [Int]? = none, weights: [Int]? = none) -> Service
-    fails MeasureError | HubError {
+// Sends each node to its nearest hub. A tie goes to the node's entry in `usual_hubs`, if that's one
+// of the nearest, and otherwise to the lowest. But a route never passes a node that has another
+// hub, so a node whose way is barred like that chooses among the hubs that it can still join.
+//
+// A node counts if its weight is above 0. Order and repeats in `hubs` make no difference.
+pub fn Tree.serve(
+  self,
+  hubs: [Int],
+  lengths: [Int]? = none,
+  weights: [Int]? = none,
+  usual_hubs: [Int?]? = none,
+) -> Service fails MeasureError | HubError {
   require are_nodes(hubs, @node_count)
   require has_size(lengths, @links.size), has_size(weights, @node_count)
+  require are_usual_hubs(usual_hubs, @node_count)
   claim if succeeds { are_routes(self, hubs, lengths, result.routes) }
   claim if succeeds { stay_in_areas(self, result.routes) }
   claim if succeeds {
@@ -90,7 +99,7 @@ pub fn Tree.serve(self, hubs: [Int], lengths: [Int]? = none, weights: [Int]? = n
   check_total(weights, @node_count)
 
   is_hub = marked(hubs, @node_count)
-  nearest = @nearest(is_hub, lengths)
+  nearest = @nearest(is_hub, lengths, usual_hubs)
   proof finds_journeys(self, hubs, is_hub, lengths, nearest)
   routes = all_in_range(nearest)
   proof routes_are_right(self, hubs, is_hub, lengths, routes)
@@ -108,6 +117,11 @@ pub fn Tree.serve(self, hubs: [Int], lengths: [Int]? = none, weights: [Int]? = n
 }
 
 fn are_nodes(nodes: [Int], node_count: Int) -> Bool { nodes.all(node => 0 <= node < node_count) }
+
+fn are_usual_hubs(usual_hubs: [Int?]?, node_count: Int) -> Bool {
+  given = usual_hubs else return true
+  given.size == node_count and given.all(usual => usual is not some(hub) or 0 <= hub < node_count)
+}
 
 fn marked(nodes: [Int], node_count: Size) -> List<Bool> {
   proved require are_nodes(nodes, node_count)
@@ -150,14 +164,14 @@ fn all_in_range(routes: [Route?]) -> List<Route> {
 //
 // This isn't a fold, where each node would choose by itself. Here a node only ever takes a route
 // that its neighbor keeps, so areas stay connected however ties are broken.
-fn Tree.nearest(self, is_hub: [Bool], lengths: [Int]?) -> List<Route?> {
-  proved require is_hub.size == @node_count
+fn Tree.nearest(self, is_hub: [Bool], lengths: [Int]?, usual_hubs: [Int?]? = none) -> List<Route?> {
+  proved require is_hub.size == @node_count and are_usual_hubs(usual_hubs, @node_count)
   proved require has_size(lengths, @links.size) and has_no_negative(lengths)
   claim are_nearest(self, is_hub, lengths, result)
 
   var routes = List<Route?>.filled_by(@node_count, node => own_route(is_hub, node))
-  for crossing in @inward { offer(edit routes, lengths, crossing) }
-  for crossing in reverse @inward { offer(edit routes, lengths, crossing.reversed()) }
+  for crossing in @inward { offer(edit routes, lengths, usual_hubs, crossing) }
+  for crossing in reverse @inward { offer(edit routes, lengths, usual_hubs, crossing.reversed()) }
   routes
 }
 
@@ -167,10 +181,12 @@ fn own_route(is_hub: [Bool], node: Int) -> Route? {
 }
 
 // Offers one node's route to its neighbor, unless it already leads through that neighbor.
-fn offer(edit routes: [Route?], lengths: [Int]?, crossing: Crossing) {
+fn offer(edit routes: [Route?], lengths: [Int]?, usual_hubs: [Int?]?, crossing: Crossing) {
   Crossing { link, from, to } = crossing
   if routes[from]?.first_link == link { return }
-  routes[to] = nearer(routes[to], extended(routes[from], link, amount(lengths, link)))
+  offered = extended(routes[from], link, amount(lengths, link))
+  usual = if usual_hubs is some(given) { given[to] } else { none }
+  routes[to] = preferred(routes[to], offered, usual)
 }
 
 fn extended(route: Route?, link: Size, length: Int) -> Route? {
@@ -178,10 +194,10 @@ fn extended(route: Route?, link: Size, length: Int) -> Route? {
   Route { hub, journey: try journey.checked_add(length), first_link: link }
 }
 
-fn nearer(first: Route?, second: Route?) -> Route? {
+fn preferred(first: Route?, second: Route?, usual: Int?) -> Route? {
   a = first else return second
   b = second else return first
-  if a.journey < b.journey or (a.journey == b.journey and a.hub < b.hub) { a } else { b }
+  if (a.journey, a.hub != usual, a.hub) < (b.journey, b.hub != usual, b.hub) { a } else { b }
 }
 
 // From each root, the weight of the nodes that share its hub. An area is one connected piece, so

@@ -2,6 +2,7 @@
 import reroot { MeasureError, Tree }
 import sim
 import tasks
+import ./shapes { line }
 
 fn panics<T: Owned + Copy, E: Copy>(call: concurrent fn() -> T fails E) -> Bool fails E {
   sim.allow_panics(1)
@@ -21,6 +22,8 @@ test "a list panics unless it has one item for each link, or for each node" {
   expect panics(() => tree.rooted_at_lowest(ones(size))) == (size != tree.node_count)
   expect panics(() => tree.serve([0], ones(size))) == (size != tree.links.size)
   expect panics(() => tree.serve([0], weights: ones(size))) == (size != tree.node_count)
+  usual_hubs = List<Int?>.filled(size, none)
+  expect panics(() => tree.serve([0], usual_hubs: usual_hubs)) == (size != tree.node_count)
   expect panics(() => tree.plan_for_limit(1, ones(size))) == (size != tree.links.size)
   expect panics(() => tree.plan_for_limit(1, weights: ones(size))) == (size != tree.node_count)
   expect panics(() => tree.plan_for_budget(1, ones(size))) == (size != tree.links.size)
@@ -37,6 +40,7 @@ test "a hub or a site panics unless it's a node" {
   node = each(Int.min_value(), -1, 0, 2, 3, Int.max_value())
   tree = Tree(3, [(0, 1), (1, 2)])
   expect panics(() => tree.serve([1, node])) == not (0 <= node < 3)
+  expect panics(() => tree.serve([1], usual_hubs: [none, 1, node])) == not (0 <= node < 3)
   expect panics(() => tree.plan_for_limit(1, open: [1, node])) == not (0 <= node < 3)
   expect panics(() => tree.plan_for_limit(1, sites: [1, node])) == not (0 <= node < 3)
   expect panics(() => tree.plan_for_budget(1, open: [1, node])) == not (0 <= node < 3)
@@ -47,6 +51,14 @@ test "a mistake panics even if the call would have failed" {
   tree = Tree(2, [(0, 1)])
   expect panics(() => tree.serve([2], [-1]))
   expect panics(() => tree.serve([], [1, 1]))
+  expect panics(() => tree.serve([], usual_hubs: [none]))
+  expect panics(() => tree.serve([0], [-1], usual_hubs: [none, 2]))
   expect panics(() => tree.plan_for_limit(-1, sites: [2]))
   expect panics(() => tree.plan_for_budget(-1, open: [2]))
+}
+
+test "a line of 5 panics for 4 usual hubs, or for one that's 5 or -1" {
+  expect panics(() => line(5).serve([0, 4], usual_hubs: [0, 0, 0, 0]))
+  expect panics(() => line(5).serve([0, 4], usual_hubs: [0, 0, 5, 0, 0]))
+  expect panics(() => line(5).serve([0, 4], usual_hubs: [0, 0, -1, 0, 0]))
 }

@@ -1,0 +1,98 @@
+// Serving, when nodes have usual hubs.
+import reroot { Area, Route, Service, Tree }
+import ./shapes { line, valley, valley_people }
+
+fn hubs_of(service: Service) -> List<Int> { service.routes.map(route => route.hub) }
+fn weights_of(service: Service) -> List<Int> { service.areas.map(area => area.weight) }
+
+// Node 0, with three others around it.
+fn star() -> Tree { Tree(4, [(0, 1), (0, 2), (0, 3)]) }
+
+test "a tied node keeps its usual hub" {
+  service = line(5).serve([0, 4], usual_hubs: [none, none, 4, none, none])
+  expect hubs_of(service) == [0, 0, 4, 4, 4]
+  expect service.routes.map(route => route.first_link) == [none, 0, 2, 3, none]
+  expect service.areas == [Area { hub: 0, weight: 2 }, Area { hub: 4, weight: 3 }]
+  expect service.link_weights == [1, 0, 1, 2]
+  expect service.total_journey == 4 and service.worst_served == 2
+}
+
+test "a usual hub changes nothing if it's the lowest, or farther, or not a hub" {
+  lists: List<List<Int?>> = [
+    [none, none, none, none, none],
+    [0, 0, 0, 0, 0],
+    [none, 4, none, none, none],
+    [none, none, 3, none, none],
+  ]
+
+  service = line(5).serve([0, 4], usual_hubs: lists[each(0..4)])
+  expect hubs_of(service) == [0, 0, 0, 4, 4] and service == line(5).serve([0, 4])
+}
+
+test "a new hub takes nobody whose journey is no shorter" {
+  km = [6, 6, 3, 5, 12]
+  service = valley().serve([0, 2], km, valley_people, [2, 2, 2, 2, 2, 2])
+  expect hubs_of(service) == [0, 2, 2, 2, 2, 2]
+  expect service.routes.map(route => route.journey) == [0, 6, 0, 9, 5, 12]
+  expect service.areas == [Area { hub: 0, weight: 900 }, Area { hub: 2, weight: 1050 }]
+  expect service.link_weights == [0, 700, 400, 100, 50]
+  expect service.total_journey == 6500 and service.worst_served == 5
+
+  without = valley().serve([0, 2], km, valley_people)
+  expect hubs_of(without) == [0, 0, 2, 0, 2, 2]
+  expect without.total_journey == 6500 and without.worst_served == 5
+}
+
+test "a usual hub wins a tie of three, even for a node that doesn't count" {
+  service = star().serve([1, 2, 3], usual_hubs: [2, none, none, none])
+  expect service.routes[0] == Route { hub: 2, journey: 1, first_link: 1 }
+  expect weights_of(service) == [1, 2, 1]
+
+  weightless = star().serve([1, 2, 3], weights: [0, 1, 1, 1], usual_hubs: [2, none, none, none])
+  expect weightless.routes[0].hub == 2 and weights_of(weightless) == [1, 1, 1]
+
+  expect star().serve([1, 2, 3], [1, 1, 2], usual_hubs: [3, none, none, none]).routes[0].hub == 1
+}
+
+test "a hub can keep itself, though a lower one is 0 away" {
+  service = line(2).serve([0, 1], [0], [10, 500], [none, 1])
+  expect service.routes == [Route { hub: 0, journey: 0 }, Route { hub: 1, journey: 0 }]
+  expect weights_of(service) == [10, 500] and service.link_weights == [0]
+  expect weights_of(line(2).serve([0, 1], [0], [10, 500])) == [510, 0]
+}
+
+test "usual hubs don't stand in for hubs" {
+  expect line(5).serve([], usual_hubs: [0, 0, 0, 0, 0]) fails :no_hub
+}
+
+// In the next four tests, giving each node its first choice would split an area.
+
+test "a node loses its usual hub if the way there is through another area" {
+  service = star().serve([1, 2], usual_hubs: [none, none, none, 2])
+  expect hubs_of(service) == [1, 1, 2, 1]
+  expect weights_of(service) == [3, 1] and service.link_weights == [2, 0, 1]
+}
+
+test "a node follows one on its way that keeps its usual hub" {
+  service = star().serve([1, 2], usual_hubs: [2, none, none, each(none, some(1))])
+  expect hubs_of(service) == [2, 1, 2, 2]
+  expect weights_of(service) == [1, 3] and service.link_weights == [0, 2, 1]
+}
+
+test "a node whose way is barred takes the lowest hub that it can join" {
+  // Node 0 reaches hubs 1 and 3 through node 4, and hub 2 directly.
+  tree = Tree(5, [(0, 4), (4, 1), (4, 3), (0, 2)])
+  km = [1, 1, 1, 2]
+  expect hubs_of(tree.serve([1, 2, 3], km, usual_hubs: [3, none, none, none, 1])) == [1, 1, 2, 3, 1]
+  expect hubs_of(tree.serve([1, 2, 3], km, usual_hubs: [1, none, none, none, 3])) == [2, 1, 2, 3, 3]
+}
+
+test "two hubs that are 0 apart don't swap, and the one nearer node 0 gets its way" {
+  service = line(2).serve([0, 1], [0], [10, 500], [1, 0])
+  expect service.routes
+    == [Route { hub: 1, journey: 0, first_link: 0 }, Route { hub: 1, journey: 0 }]
+  expect weights_of(service) == [0, 510] and service.link_weights == [10]
+
+  bent = Tree(3, [(0, 2), (2, 1)])
+  expect hubs_of(bent.serve([1, 2], [1, 0], usual_hubs: [none, 2, 1])) == [1, 1, 1]
+}
