@@ -60,8 +60,32 @@ test "only a number in the answer, or the total weight, can be too large" {
   expect line(2).serve([0], [1], [most - 1, 1]).areas == [Area { hub: 0, weight: most }]
 }
 
-// Walks from each node to every hub. It returns none if a number is too large.
-fn plain_service(tree: Tree, hubs: [Int], lengths: [Int], weights: [Int]) -> Service? {
+// Each node's first choice, found by walking to every hub.
+fn first_choices(tree: Tree, hubs: [Int], lengths: [Int], usual_hubs: [Int?]) -> List<Int> {
+  List.filled_by(tree.node_count, node => {
+    paths = paths_from(tree, node)
+    journey = hubs.map(hub => path_length(paths[hub], lengths)).min()
+    nearest = hubs.filter(hub => path_length(paths[hub], lengths) == journey)
+    if usual_hubs[node] is some(usual) and nearest.has(usual) { return usual }
+    nearest.min() else panic("there's a hub")
+  })
+}
+
+// Whether every node on the way from this one to its chosen hub has chosen the same.
+fn has_clear_way(tree: Tree, chosen: [Int], node: Int) -> Bool {
+  paths_from(tree, node)[chosen[node]]
+    .map(link => tree.links[link])
+    .all(((a, b)) => chosen[a] == chosen[node] and chosen[b] == chosen[node])
+}
+
+// Walks from each node to its chosen hub. It returns none if a number is too large.
+fn plain_service(
+  tree: Tree,
+  hubs: [Int],
+  lengths: [Int],
+  weights: [Int],
+  chosen: [Int],
+) -> Service? {
   var total_weight = i128(0)
   for weight in weights { total_weight += weight }
   if total_weight > most { return none }
@@ -69,7 +93,7 @@ fn plain_service(tree: Tree, hubs: [Int], lengths: [Int], weights: [Int]) -> Ser
   var routes = List<Route>(), link_weights = List.filled(tree.links.size, 0), total = i128(0)
   for node, weight in weights {
     paths = paths_from(tree, node)
-    hub = try hubs.min_by(hub => (path_length(paths[hub], lengths), hub))
+    hub = chosen[node]
     journey = try Int.of(path_length(paths[hub], lengths))
     routes.push(Route { hub, journey, first_link: paths[hub].first().map(Size) })
     for link in paths[hub] { link_weights[link] += weight }
@@ -87,8 +111,14 @@ fn plain_service(tree: Tree, hubs: [Int], lengths: [Int], weights: [Int]) -> Ser
   Service { routes, areas, link_weights, total_journey: try Int.of(total), worst_served }
 }
 
-fn service_if_it_fits(tree: Tree, hubs: [Int], lengths: [Int], weights: [Int]) -> Service? {
-  tree.serve(hubs, lengths, weights) catch :too_large { return none }
+fn service_if_it_fits(
+  tree: Tree,
+  hubs: [Int],
+  lengths: [Int],
+  weights: [Int],
+  usual_hubs: [Int?]? = none,
+) -> Service? {
+  tree.serve(hubs, lengths, weights, usual_hubs) catch :too_large { return none }
 }
 
 test "serving agrees with walking to every hub" (shape: Shape, count: SmallCount, seed: u64) {
@@ -98,8 +128,91 @@ test "serving agrees with walking to every hub" (shape: Shape, count: SmallCount
   weights = random_amounts(edit rng, count, each(Scale.all))
   hub_count = each(1, 3, count, 2 * count)
   hubs = random_nodes(edit rng, hub_count, tree)
-  expect service_if_it_fits(tree, hubs, lengths, weights)
-    == plain_service(tree, hubs, lengths, weights)
+  no_usual = List<Int?>.filled(count, none)
+  lowest = first_choices(tree, hubs, lengths, no_usual)
+  plain = plain_service(tree, hubs, lengths, weights, lowest)
+  expect service_if_it_fits(tree, hubs, lengths, weights) == plain
+  expect service_if_it_fits(tree, hubs, lengths, weights, no_usual) == plain
+}
+
+// The hub that a node would choose out of itself and those of its neighbors that don't go through
+// it.
+fn best_to_join(
+  tree: Tree,
+  hubs: [Int],
+  lengths: [Int],
+  routes: [Route],
+  node: Int,
+  usual: Int?,
+) -> Int? {
+  var options = hubs.filter(hub => hub == node).map(hub => (i128(0), hub))
+  for link, (a, b) in tree.links {
+    if a != node and b != node { continue }
+    Route { hub, journey, first_link } = routes[a + b - node]
+    if first_link != link { options.push((i128(journey) + lengths[link], hub)) }
+  }
+
+  options.min_by(((journey, hub)) => (journey, hub != usual, hub))?.1
+}
+
+fn expect_usual_rules(tree: Tree, hubs: [Int], lengths: [Int], weights: [Int], usual_hubs: [Int?]) {
+  found = service_if_it_fits(tree, hubs, lengths, weights, usual_hubs)
+  without = service_if_it_fits(tree, hubs, lengths, weights)
+  expect (found is none) == (without is none)
+  service = found else return
+  expect service.routes.map(route => route.journey) == without?.routes.map(route => route.journey)
+  expect service.total_journey == without?.total_journey
+  expect service.worst_served == without?.worst_served
+
+  chosen = service.routes.map(route => route.hub)
+  expect service == plain_service(tree, hubs, lengths, weights, chosen)
+
+  wanted = first_choices(tree, hubs, lengths, usual_hubs)
+  for node, hub in chosen {
+    expect hubs.has(hub) and has_clear_way(tree, chosen, node)
+    expect hub == wanted[node] or not has_clear_way(tree, wanted, node)
+    expect hub == best_to_join(tree, hubs, lengths, service.routes, node, usual_hubs[node])
+  }
+}
+
+test "usual hubs are kept as far as areas stay connected" (
+  shape: Shape,
+  count: SmallCount,
+  seed: u64,
+) {
+  tree = shuffled_tree(shape, count, seed)
+  var rng = random.new(seed)
+  lengths = random_amounts(edit rng, count - 1, each(:tiny, :huge))
+  weights = random_amounts(edit rng, count, each(:tiny, :huge))
+  hubs = random_nodes(edit rng, each(3, count), tree)
+
+  // Most are hubs, and the rest are none or any node.
+  usual_hubs = List<Int?>.filled_by(count, _ => match rng.below(5) {
+    0 => none
+    1 => rng.below(count)
+    else => hubs[rng.below(hubs.size)]
+  })
+
+  expect_usual_rules(tree, hubs, lengths, weights, usual_hubs)
+}
+
+// Links of length 0 let a route run either way, so this tries every mix of them on four nodes.
+test "that holds for every choice of hubs and usual hubs on a small tree" {
+  tree = each(
+    line(4),
+    Tree(4, [(2, 0), (0, 3), (1, 3)]),
+    Tree(4, [(1, 0), (1, 2), (3, 1)]),
+    Tree(4, [(0, 1), (0, 2), (0, 3)]),
+  )
+  lengths = [each(0, 1), each(0, 1), each(0, 1)]
+  for marks in 1..16 {
+    hubs = [0, 1, 2, 3].filter(node => (marks >> node) % 2 == 1)
+    options: List<Int?> = hubs.map(hub => some(hub)) + [none]
+    for pick in 0..options.size.pow(4) {
+      usual_hubs = List.filled_by(4, node => options[pick / options.size.pow(node) % options.size])
+      expect_usual_rules(tree, hubs, lengths, [1, 2, 4, 8], usual_hubs)
+    }
+  }
 }
 
 test "following first links leads to the hub, without leaving its area" (
