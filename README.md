@@ -35,6 +35,10 @@ fn main() {
 
   service = tree.serve([0, 2, 4], lengths)
   Console.print("{service.routes.map(route => route.hub)}")  // [0, 2, 2, 2, 4]
+
+  // If every link is 1 long, node 1 is as near to hub 0 as to hub 2. It can keep its usual one.
+  kept = tree.serve([0, 2], usual_hubs: [none, 2, 2, 2, 2])
+  Console.print("{kept.routes.map(route => route.hub)}")  // [0, 2, 2, 2, 2]
 }
 ```
 
@@ -49,16 +53,16 @@ Nodes are numbered from 0, and a link's number is its place in your list. Keep n
 | `traffic(weights)` | For each link, the number of pairs of nodes whose path uses it. A pair counts as the product of its weights. |
 | `rooted_at(node)` | The tree rebuilt around a node: each node's `parent()`, `up` link, `children` and `depth`, and a depth-first `order`. |
 | `rooted_at_lowest(scores)` | The same, around the node with the lowest score. |
-| `serve(hubs, lengths, weights)` | Each node's route to its nearest hub, and the weight that each hub serves and each link carries. |
+| `serve(hubs, lengths, weights, usual_hubs)` | Each node's route to its nearest hub, and the weight that each hub serves and each link carries. |
 | `plan_for_limit(limit, lengths, weights, open, sites)` | The fewest new hubs that make the longest journey at most `limit`, and among those plans, one whose longest journey is least. |
 | `plan_for_budget(budget, lengths, weights, open, sites)` | At most `budget` new hubs that make the longest journey least, and among those plans, one with the fewest. |
 
-Lengths and weights are Ints, and are all 1 if you leave them out. A negative one fails with `MeasureError`, and so does an answer or (except in a plan) a total weight that doesn't fit in an Int. Ties between nodes go to the lowest number. Passing a list of the wrong size, or a root, hub or site that isn't a node, panics.
+Lengths and weights are Ints, and are all 1 if you leave them out. A negative one fails with `MeasureError`, and so does an answer or (except in a plan) a total weight that doesn't fit in an Int. Ties between nodes go to the lowest number, unless you give `serve` usual hubs. Passing a list of the wrong size, or a root, hub, usual hub or site that isn't a node, panics.
 
 ## Several hubs
 A node *counts* if its weight is above 0. Its *journey* is its distance to the nearest hub. The *longest journey* is among the nodes that count, and is 0 if none does. Order and repeats in a list of hubs or sites make no difference.
 
-`serve` sends each node to its nearest hub, or the lowest of those in a tie. So a hub that's 0 away from a lower one is served by that one, and serves nobody.
+`serve` sends each node to its nearest hub. A tie goes to its [usual hub](#usual-hubs), if you give one, or else to the lowest. So a hub can be served by another that's 0 away, and then it serves nobody.
 
 | Field of a `Service` | What it holds |
 |-|-|
@@ -81,6 +85,13 @@ A call fails for the first of these that applies:
 | `MeasureError.too_large` | A number in the answer doesn't fit in an Int or, for `serve`, the total weight doesn't. No other distance causes a failure. |
 
 Serving takes linear time, which is 0.2 to 0.3 s on a million nodes. A plan makes up to 64 linear passes, however many hubs it needs, and takes 0.2 to 4 s.
+
+### Usual hubs
+`usual_hubs` has an entry for each node: the hub that it has always used, or none. Any node may have one, even if it doesn't count or is a hub itself. A node's *first choice* is its usual hub if that's one of its nearest hubs, and otherwise the lowest of those. So a usual hub that's farther away, or isn't in `hubs`, is ignored. The list changes no journey, and causes no failure.
+
+To open a hub without moving anyone whose journey it doesn't shorten, pass where they go now: `usual_hubs: service.routes.map(route => some(route.hub))`.
+
+**Each hub's area stays one connected piece, even if that costs a node its first choice.** A node gets its first choice if that's also the first choice of every node on the way. Otherwise it chooses in the same way among the nearest hubs that it can join: itself, and the hubs of those neighbors whose routes don't come through it. So a village whose only road is through a tied junction goes where the junction does, and you should give junctions usual hubs too. If two nodes that are 0 apart would each go through the other, the one that's fewer links from node 0 gets its way.
 
 ## Writing a fold
 A fold has two types, written `fold<Answer, Branch>`, which are often the same.
@@ -127,7 +138,7 @@ The first is proved for a copy of the example at the top of this page, for the d
 **`fold` itself** never panics or runs forever, unless one of your functions does. That's proved for any functions with a Text answer and a List branch. For others, write `claim never panics` on the function that calls it.
 
 ## What's checked as it runs
-A list of the wrong size, or a root, hub or site that isn't a node, panics. Nothing checks that your `combine` ignores order and grouping, unless you prove it.
+A list of the wrong size, or a root, hub, usual hub or site that isn't a node, panics. Nothing checks that your `combine` ignores order and grouping, unless you prove it.
 
 ## What's only tested
 - Folds whose functions have effects, such as changing a variable. The claims about answers leave those out.

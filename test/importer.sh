@@ -20,6 +20,7 @@ diff - printed <<'END'
 [2, 4], with 2
 [1], with 8
 [0, 2, 2, 2, 4]
+[0, 2, 2, 2, 2]
 END
 
 cat > src/main.stet <<'END'

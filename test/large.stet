@@ -52,6 +52,7 @@ fn run(shape: Shape, node_count: Int) {
   service = timed("serve, from one hub", () => tree.serve([rooted.root]))
   check("one hub's journeys are the depths", service.routes.map(route => route.journey) == depths)
   run_hubs(tree)
+  run_usual_hubs(tree)
 
   missing = timed("refusing a stray node", () => fault_in(node_count + 1, links))
   check("a last node with no link is found", missing == :disconnected(node_count))
@@ -92,6 +93,24 @@ fn run_hubs(tree: Tree) {
     "one hub goes at the center",
     center.new_hubs.size == 1 and center.longest_journey == radius,
   )
+}
+
+// Short links make for many ties. Half of the nodes are hubs, and each node's usual one is where it
+// went when only the higher half of those were open.
+fn run_usual_hubs(tree: Tree) {
+  var rng = random.new(3)
+  lengths = List.filled_by(tree.links.size, _ => rng.below(2))
+  hubs = List.filled_by(tree.node_count.ceil_div(2), half => 2 * half)
+  before = tree.serve(hubs[hubs.size / 2..], lengths).routes
+  usual_hubs = before.map(route => some(route.hub))
+
+  service = timed("serve, with usual hubs", () => tree.serve(hubs, lengths, usual_hubs: usual_hubs))
+  check("everyone is served", service.areas.sum(area => area.weight) == tree.node_count)
+  for node, route in tree.serve(hubs, lengths).routes {
+    check("nobody travels farther", service.routes[node].journey == route.journey)
+    is_moved = service.routes[node].hub != before[node].hub
+    check("a node only moves to a nearer hub", is_moved == (route.journey < before[node].journey))
+  }
 }
 
 fn is_longest(plan: Plan, service: Service) -> Bool {
