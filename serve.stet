@@ -55,7 +55,11 @@ pub fn Tree.serve(
   require are_nodes(hubs, @node_count)
   require has_size(lengths, @links.size), has_size(weights, @node_count)
   require are_usual_hubs(usual_hubs, @node_count)
-  claim if succeeds { are_routes(self, hubs, lengths, result.routes) }
+  claim if succeeds { are_shortest(self, hubs, lengths, result.routes) }
+  claim if succeeds and has_no_usual(self, usual_hubs) {
+    are_routes(self, hubs, lengths, result.routes)
+  }
+
   claim if succeeds { stay_in_areas(self, result.routes) }
   claim if succeeds {
     result.areas.map(area => area.hub) == range_list(0, @node_count).filter(node => hubs.has(node))
@@ -102,9 +106,9 @@ pub fn Tree.serve(
   nearest = @nearest(is_hub, lengths, usual_hubs)
   proof finds_journeys(self, hubs, is_hub, lengths, nearest)
   routes = all_in_range(nearest)
-  proof routes_are_right(self, hubs, is_hub, lengths, routes)
+  proof routes_are_right(self, hubs, is_hub, lengths, nearest, routes)
   proof totals_journeys(self, hubs, lengths, weights, routes)
-  proof routes_stay_in_areas(self, hubs, lengths, routes)
+  proof routes_stay_in_areas(self, is_hub, lengths, usual_hubs, nearest, routes)
   served = @weigh_areas(routes, weights)
   proof areas_are_right(self, hubs, lengths, weights, routes, served)
   areas = list_areas(is_hub, routes, served.answers)
@@ -167,11 +171,35 @@ fn all_in_range(routes: [Route?]) -> List<Route> {
 fn Tree.nearest(self, is_hub: [Bool], lengths: [Int]?, usual_hubs: [Int?]? = none) -> List<Route?> {
   proved require is_hub.size == @node_count and are_usual_hubs(usual_hubs, @node_count)
   proved require has_size(lengths, @links.size) and has_no_negative(lengths)
-  claim are_nearest(self, is_hub, lengths, result)
+  claim are_sound(self, is_hub, lengths, usual_hubs, result)
+  claim are_settled(self, lengths, usual_hubs, result)
+  claim are_near_enough(self, is_hub, lengths, result)
+  claim if has_no_usual(self, usual_hubs) { are_nearest(self, is_hub, lengths, result) }
 
   var routes = List<Route?>.filled_by(@node_count, node => own_route(is_hub, node))
-  for crossing in @inward { offer(edit routes, lengths, usual_hubs, crossing) }
-  for crossing in reverse @inward { offer(edit routes, lengths, usual_hubs, crossing.reversed()) }
+  prove every node in 0..@node_count { @distance(lengths, node, node) == 0 }
+  for at, crossing in @inward {
+    invariant are_sound(self, is_hub, lengths, usual_hubs, routes)
+    invariant are_offered(self, lengths, usual_hubs, routes, at, @inward.size)
+
+    spec before = routes
+    offer(edit routes, lengths, usual_hubs, crossing)
+    proof stays_sound(self, is_hub, lengths, usual_hubs, before, routes, crossing)
+    proof offers_inward(self, lengths, usual_hubs, before, routes, at)
+  }
+
+  for at, crossing in reverse @inward {
+    invariant are_sound(self, is_hub, lengths, usual_hubs, routes)
+    invariant are_offered(self, lengths, usual_hubs, routes, @inward.size, at)
+
+    spec before = routes
+    offer(edit routes, lengths, usual_hubs, crossing.reversed())
+    proof stays_sound(self, is_hub, lengths, usual_hubs, before, routes, crossing.reversed())
+    proof offers_outward(self, lengths, usual_hubs, before, routes, at)
+  }
+
+  proof ends_settled(self, lengths, usual_hubs, routes)
+  proof nearest_are_right(self, is_hub, lengths, usual_hubs, routes)
   routes
 }
 
@@ -182,6 +210,9 @@ fn own_route(is_hub: [Bool], node: Int) -> Route? {
 
 // Offers one node's route to its neighbor, unless it already leads through that neighbor.
 fn offer(edit routes: [Route?], lengths: [Int]?, usual_hubs: [Int?]?, crossing: Crossing) {
+  proved require amount_at(lengths, crossing.link) >= 0
+  claim is_offer(lengths, usual_hubs, old routes, routes, crossing.link, crossing.from, crossing.to)
+
   Crossing { link, from, to } = crossing
   if routes[from]?.first_link == link { return }
   offered = extended(routes[from], link, amount(lengths, link))

@@ -290,6 +290,35 @@ pub spec fn are_routes(tree: Tree, hubs: [Int], lengths: [Int]?, routes: [Route]
   }
 }
 
+// Whether each node's route leads to one of its nearest hubs.
+pub spec fn are_shortest(tree: Tree, hubs: [Int], lengths: [Int]?, routes: [Route]) -> Bool {
+  routes.size == tree.node_count and every node, route in routes {
+    hubs.has(route.hub)
+      and follows_path(tree, lengths, node, route)
+      and route.journey == journey_to(tree, hubs, lengths, node)
+  }
+}
+
+pub spec fn usual_at(usual_hubs: [Int?]?, node: Int) -> Int? {
+  if usual_hubs is some(given) { given.get(node) else none } else { none }
+}
+
+pub spec fn has_no_usual(tree: Tree, usual_hubs: [Int?]?) -> Bool {
+  every node in 0..tree.node_count { usual_at(usual_hubs, node) is none }
+}
+
+// Whether a node with this usual hub likes one journey to a hub at least as well as another.
+pub spec fn is_no_worse(
+  usual: Int?,
+  journey: Int,
+  hub: Int,
+  other_journey: Int,
+  other: Int,
+) -> Bool {
+  journey < other_journey
+    or (journey == other_journey and (hub == usual or (other != usual and hub <= other)))
+}
+
 // Whether a link is on the path from a node to its hub.
 pub spec fn is_on_route(tree: Tree, routes: [Route], link: Int, node: Int) -> Bool {
   routes.get(node) is some(route) and separates(tree.links, link, node, route.hub)

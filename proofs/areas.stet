@@ -173,13 +173,17 @@ proof fn shares_never_stop(tree: Tree, weights: [Int]?, routes: [Route]) {
 
 // A hub that serves any node serves itself.
 proof fn serves_itself(tree: Tree, hubs: [Int], lengths: [Int]?, routes: [Route], node: Int) {
-  require has_no_negative(lengths), every hub in hubs { 0 <= hub < tree.node_count }
-  require are_routes(tree, hubs, lengths, routes), 0 <= node < routes.size
+  require every hub in hubs { 0 <= hub < tree.node_count }
+  require are_shortest(tree, hubs, lengths, routes),
+    stay_in_areas(tree, routes),
+    0 <= node < routes.size
   claim hub_of(routes, routes[node].hub) == routes[node].hub
 
   spec hub = routes[node].hub
-  is_a_distance(tree, lengths, hub, routes[hub].hub)
-  no_shortcut(tree, lengths, node, hub, routes[hub].hub)
+  if hub != node {
+    steps_toward(tree, lengths, hub, node)
+    prove is_on_route(tree, routes, link_toward(tree, hub, node), node)
+  }
 }
 
 spec fn is_listed(routes: [Route], area_weights: [Int], area: Area) -> Bool {
@@ -195,8 +199,8 @@ proof fn weighs_hub(
   routes: [Route],
   hub: Int,
 ) {
-  require has_no_negative(lengths), every other in hubs { 0 <= other < tree.node_count }
-  require are_routes(tree, hubs, lengths, routes)
+  require every other in hubs { 0 <= other < tree.node_count }
+  require are_shortest(tree, hubs, lengths, routes), stay_in_areas(tree, routes)
   claim served_by(weights, routes, hub)
     == if hub_of(routes, hub) == hub {
       share_of(weights, routes, hub_of(routes, hub), all_nodes(tree), routes.size)
@@ -248,8 +252,8 @@ proof fn areas_are_right(
   routes: [Route],
   served: Folded<Int>,
 ) {
-  require has_no_negative(lengths), every hub in hubs { 0 <= hub < tree.node_count }
-  require are_routes(tree, hubs, lengths, routes), stay_in_areas(tree, routes)
+  require every hub in hubs { 0 <= hub < tree.node_count }
+  require are_shortest(tree, hubs, lengths, routes), stay_in_areas(tree, routes)
   require weighs_areas(tree, weights, routes, served), routes.size <= 1 << 48
   claim every hub, weight in served.answers {
     served_by(weights, routes, hub) == if hub_of(routes, hub) == hub { weight } else { 0 }

@@ -80,3 +80,27 @@ proof fn crosses_length(tree: Tree, lengths: [Int]?, crossing: Crossing, other: 
   separates_own_ends(tree, crossing.link, crossing.link)
   adds_length(tree, lengths, if is_ahead { crossing.reversed() } else { crossing }, other)
 }
+
+// The link by which one node reaches another, if they differ.
+spec fn link_toward(tree: Tree, node: Int, other: Int) -> Int {
+  range_list(0, tree.links.size).find_where(link => leads_to(tree.links, link, node, other)) else -1
+}
+
+// A step toward a node leaves one link fewer to go, so a proof can follow a path to its end.
+proof fn steps_toward(tree: Tree, lengths: [Int]?, node: Int, other: Int) {
+  require 0 <= node < tree.node_count, 0 <= other < tree.node_count, node != other
+
+  spec link = link_toward(tree, node, other)
+  spec next = other_end(tree.links.get(link) else (node, node), node)
+  claim leads_to(tree.links, link, node, other) and 0 <= next < tree.node_count
+  claim every cut in 0..tree.links.size { separates(tree.links, cut, node, next) == (cut == link) }
+  claim 0 <= tree.distance(none, next, other) < tree.distance(none, node, other)
+  claim tree.distance(lengths, node, other)
+    == tree.distance(lengths, next, other) + amount_at(lengths, link)
+
+  some_link_leads(tree, node, other)
+  crosses_one_cut(tree)
+  crosses_length(tree, lengths, Crossing { link, from: node, to: next }, other)
+  crosses_length(tree, none, Crossing { link, from: node, to: next }, other)
+  is_a_distance(tree, none, next, other)
+}
