@@ -1,5 +1,7 @@
 // This file is only here for its proofs, and the package's users can't import it.
-import ./reroot { Crossing, Folded, Rooted, Tree, are_separate_folds, equals_separate_folds }
+import ./reroot {
+  Crossing, Folded, Rooted, Service, Tree, are_separate_folds, equals_separate_folds,
+}
 
 pub data Stopped { at: Int }
 
@@ -121,4 +123,22 @@ pub fn rooted_at_lowest_float(tree: Tree, scores: [F64]) -> Rooted {
   claim never panics
 
   tree.rooted_at_lowest(scores)
+}
+
+// Nobody travels farther for a list of usual hubs.
+pub fn serve_both_ways(
+  tree: Tree,
+  hubs: [Int],
+  lengths: [Int]?,
+  weights: [Int]?,
+  usual_hubs: [Int?],
+) -> (Service, Service) {
+  claim if succeeds {
+    (kept, plain) = result
+    kept.routes.map(route => route.journey) == plain.routes.map(route => route.journey)
+      and kept.total_journey == plain.total_journey
+      and kept.worst_served == plain.worst_served
+  }
+
+  (tree.serve(hubs, lengths, weights, usual_hubs), tree.serve(hubs, lengths, weights))
 }

@@ -60,6 +60,14 @@ pub fn Tree.serve(
     are_routes(self, hubs, lengths, result.routes)
   }
 
+  claim if succeeds {
+    keep_first_choices(self, hubs, lengths, usual_hubs, result.routes)
+  }
+
+  claim if succeeds {
+    join_best_areas(self, hubs, lengths, usual_hubs, result.routes)
+  }
+
   claim if succeeds { stay_in_areas(self, result.routes) }
   claim if succeeds {
     result.areas.map(area => area.hub) == range_list(0, @node_count).filter(node => hubs.has(node))
@@ -107,6 +115,8 @@ pub fn Tree.serve(
   proof finds_journeys(self, hubs, is_hub, lengths, nearest)
   routes = all_in_range(nearest)
   proof routes_are_right(self, hubs, is_hub, lengths, nearest, routes)
+  proof settle_on_best(self, hubs, is_hub, lengths, usual_hubs, nearest, routes)
+  proof first_choices_are_kept(self, hubs, lengths, usual_hubs, routes)
   proof totals_journeys(self, hubs, lengths, weights, routes)
   proof routes_stay_in_areas(self, is_hub, lengths, usual_hubs, nearest, routes)
   served = @weigh_areas(routes, weights)

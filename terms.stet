@@ -319,6 +319,80 @@ pub spec fn is_no_worse(
     or (journey == other_journey and (hub == usual or (other != usual and hub <= other)))
 }
 
+// Whether no link has a stop on one side, and both the start and the end on the other.
+pub spec fn is_on_the_way(tree: Tree, a: Int, stop: Int, b: Int) -> Bool {
+  every link in 0..tree.links.size {
+    not (separates(tree.links, link, a, stop) and separates(tree.links, link, stop, b))
+  }
+}
+
+// Whether a hub is a node's usual one and among its nearest, or else the lowest of its nearest.
+pub spec fn is_first_choice(
+  tree: Tree,
+  hubs: [Int],
+  lengths: [Int]?,
+  usual_hubs: [Int?]?,
+  node: Int,
+  hub: Int,
+) -> Bool {
+  (usual, journey) = (usual_at(usual_hubs, node), tree.distance(lengths, node, hub))
+  hubs.has(hub) and every other in hubs {
+    is_no_worse(usual, journey, hub, tree.distance(lengths, node, other), other)
+  }
+}
+
+// Whether a hub is the first choice of a node, and of every node on the way there.
+pub spec fn is_agreed(
+  tree: Tree,
+  hubs: [Int],
+  lengths: [Int]?,
+  usual_hubs: [Int?]?,
+  node: Int,
+  hub: Int,
+) -> Bool {
+  every stop in 0..tree.node_count {
+    if is_on_the_way(tree, node, stop, hub) {
+      is_first_choice(tree, hubs, lengths, usual_hubs, stop, hub)
+    }
+  }
+}
+
+pub spec fn keep_first_choices(
+  tree: Tree,
+  hubs: [Int],
+  lengths: [Int]?,
+  usual_hubs: [Int?]?,
+  routes: [Route],
+) -> Bool {
+  every node, route in routes {
+    every hub in hubs {
+      if is_agreed(tree, hubs, lengths, usual_hubs, node, hub) { route.hub == hub }
+    }
+  }
+}
+
+// Whether no node would rather serve itself, or join a neighbor that doesn't go through it.
+pub spec fn join_best_areas(
+  tree: Tree,
+  hubs: [Int],
+  lengths: [Int]?,
+  usual_hubs: [Int?]?,
+  routes: [Route],
+) -> Bool {
+  every node, route in routes {
+    usual = usual_at(usual_hubs, node)
+    (not hubs.has(node) or is_no_worse(usual, route.journey, route.hub, 0, node))
+      and every link, (a, b) in tree.links {
+        if (a == node or b == node)
+            and routes.get(a + b - node) is some(onward)
+            and onward.first_link != link {
+          journey = onward.journey + amount_at(lengths, link)
+          is_no_worse(usual, route.journey, route.hub, journey, onward.hub)
+        }
+      }
+  }
+}
+
 // Whether a link is on the path from a node to its hub.
 pub spec fn is_on_route(tree: Tree, routes: [Route], link: Int, node: Int) -> Bool {
   routes.get(node) is some(route) and separates(tree.links, link, node, route.hub)

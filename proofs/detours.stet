@@ -8,13 +8,6 @@ proof fn is_a_distance(tree: Tree, lengths: [Int]?, a: Int, b: Int) {
   claim tree.distance(lengths, a, b) == tree.distance(lengths, b, a)
 }
 
-// Whether no link has a stop on one side, and both the start and the end on the other.
-spec fn is_on_the_way(tree: Tree, a: Int, stop: Int, b: Int) -> Bool {
-  every link in 0..tree.links.size {
-    not (separates(tree.links, link, a, stop) and separates(tree.links, link, stop, b))
-  }
-}
-
 proof fn no_shortcut(tree: Tree, lengths: [Int]?, a: Int, stop: Int, b: Int) {
   require has_no_negative(lengths)
 
