@@ -115,7 +115,6 @@ pub fn Tree.serve(
   proof finds_journeys(self, hubs, is_hub, lengths, nearest)
   routes = all_in_range(nearest)
   proof routes_are_right(self, hubs, is_hub, lengths, nearest, routes)
-  proof settle_on_best(self, hubs, is_hub, lengths, usual_hubs, nearest, routes)
   proof first_choices_are_kept(self, hubs, lengths, usual_hubs, routes)
   proof totals_journeys(self, hubs, lengths, weights, routes)
   proof routes_stay_in_areas(self, is_hub, lengths, usual_hubs, nearest, routes)

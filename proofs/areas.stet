@@ -180,10 +180,7 @@ proof fn serves_itself(tree: Tree, hubs: [Int], lengths: [Int]?, routes: [Route]
   claim hub_of(routes, routes[node].hub) == routes[node].hub
 
   spec hub = routes[node].hub
-  if hub != node {
-    steps_toward(tree, lengths, hub, node)
-    prove is_on_route(tree, routes, link_toward(tree, hub, node), node)
-  }
+  if hub != node { steps_toward(tree, lengths, hub, node) }
 }
 
 spec fn is_listed(routes: [Route], area_weights: [Int], area: Area) -> Bool {

@@ -60,7 +60,6 @@ proof fn hears_of_hub(
   claim is_near_enough(tree, lengths, node, routes[node], hub)
   claim if has_no_usual(tree, usual_hubs) { is_no_better(tree, lengths, node, routes[node], hub) }
 
-  is_a_distance(tree, lengths, node, hub)
   if node != hub {
     steps_toward(tree, lengths, node, hub)
     spec link = link_toward(tree, node, hub)
@@ -145,7 +144,6 @@ proof fn shares_hub(
   spec first = link_toward(tree, node, hub)
   spec next = other_end(tree.links[first], node)
   if routes[node].first_link is some(given) { one_link_leads(tree, first, given, node, hub) }
-  prove is_settled(lengths, usual_hubs, found, first, next, node)
   prove hub_of(routes, next) == hub
   if first != link {
     shares_hub(tree, is_hub, lengths, usual_hubs, found, routes, link, next)

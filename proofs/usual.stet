@@ -2,21 +2,6 @@
 
 part of reroot
 
-proof fn settle_on_best(
-  tree: Tree,
-  hubs: [Int],
-  is_hub: [Bool],
-  lengths: [Int]?,
-  usual_hubs: [Int?]?,
-  found: [Route?],
-  routes: [Route],
-) {
-  require are_marks_of(tree, hubs, is_hub), are_all_found(found, routes)
-  require are_sound(tree, is_hub, lengths, usual_hubs, found)
-  require are_settled(tree, lengths, usual_hubs, found)
-  claim join_best_areas(tree, hubs, lengths, usual_hubs, routes)
-}
-
 // The next node on the way gets that hub, so this one can join it.
 proof fn gets_first_choice(
   tree: Tree,
@@ -37,18 +22,12 @@ proof fn gets_first_choice(
   prove is_on_the_way(tree, node, node, hub)
   prove is_first_choice(tree, hubs, lengths, usual_hubs, node, hub)
 
-  if node == hub {
-    prove tree.distance(lengths, node, node) == 0
-  } else {
+  if node != hub {
     steps_toward(tree, lengths, node, hub)
     spec link = link_toward(tree, node, hub)
     spec next = other_end(tree.links[link], node)
-    prove every stop in 0..tree.node_count {
-      if is_on_the_way(tree, next, stop, hub) { is_on_the_way(tree, node, stop, hub) }
-    }
 
     gets_first_choice(tree, hubs, lengths, usual_hubs, routes, next, hub)
-    prove routes[next].first_link != link
   }
 }
 
