@@ -84,7 +84,7 @@ A call fails for the first of these that applies:
 | `HubError.out_of_reach(node)` | A counting node has no open hub or allowed site within the limit. It names the first. |
 | `MeasureError.too_large` | A number in the answer doesn't fit in an Int or, for `serve`, the total weight doesn't. No other distance causes a failure. |
 
-Serving takes linear time, which is 0.2 to 0.3 s on a million nodes. A plan makes up to 64 linear passes, however many hubs it needs, and takes 0.2 to 4 s.
+Serving takes linear time, which is 0.1 to 0.2 s on a million nodes. A plan makes up to 64 linear passes, however many hubs it needs, and takes up to 4 s.
 
 ### Usual hubs
 `usual_hubs` has an entry for each node: the hub that it has always used, or none. Any node may have one, even if it doesn't count or is a hub itself. A node's *first choice* is its usual hub if that's one of its nearest hubs, and otherwise the lowest of those. So a usual hub that's farther away, or isn't in `hubs`, is ignored. The list changes no journey, and causes no failure.
@@ -112,13 +112,15 @@ With m links, there are 2m calls of `cross`, 3m + 1 of `finish` and at most 3m o
 
 **A rebuilt tree.** It has the root that you asked for. Every other node hangs from its parent by one of the tree's links, one level deeper, and no link is left out. `children` has just the nodes that hang from a node, in order, and `order` has every node once, depth first. For Int and float scores, `rooted_at_lowest` rebuilds the tree around the first node with the lowest. A NaN never wins over a number, and node 0 wins if every score is a NaN.
 
-**Serving.** Each node goes to the lowest of its nearest hubs, with the right journey and first link. Every node along its route has that same hub. The other fields of a `Service` are exactly as in their table.
+**Serving.** Each node goes to one of its nearest hubs, with the right journey and first link. Every node along its route has that same hub. The other fields of a `Service` are exactly as in their table.
+
+**Usual hubs.** If the list is left out, or every entry is none, each node goes to the lowest of its nearest hubs. With any list, a node gets its first choice if that's also the first choice of every node on the way, and no node could join a hub that it would choose over the one that it has. Every journey, their sum and the worst-served node are the same as without the list, and so is any failure.
 
 **A plan.** Its new hubs are allowed sites, in order and with no repeats. It keeps to your limit or budget, and states its true longest journey. No other list of allowed sites beats it, on the first aim or, in a tie, on the second.
 
 **When serving or planning fails.** Each call fails exactly when one of the reasons in the table applies, and with the first that does.
 
-None of those calls panics, given lists of the right size and roots, hubs and sites that are nodes.
+None of those calls panics, given lists of the right size and roots, hubs, usual hubs and sites that are nodes.
 
 **A fold of your own,** when it returns:
 - If `combine` ignores order and grouping, each node's answer and both sides of each link equal a separate recursive fold (`separate_fold`, in terms.stet). Your functions may fail or panic. The separate fold is then made with *models* of them, which always return and agree with yours whenever yours do, as `+%` does with `+`. It's the model of `combine` that has to ignore order and grouping.
@@ -144,6 +146,7 @@ A list of the wrong size, or a root, hub, usual hub or site that isn't a node, p
 - Folds whose functions have effects, such as changing a variable. The claims about answers leave those out.
 - That a ready-made fold reports an overflow as `too_large`, and not as another `MeasureError`.
 - That order and repeats in `open` or `sites` don't change which of several tied plans you get.
+- Which of two nodes that are 0 apart gets its way, if each would go through the other.
 - Scores of other types, and the wording of each refusal.
 - Time. The proofs count calls of your functions, and not other work. test/large.stet runs each call on a million nodes, and prints how long it took.
 
