@@ -114,7 +114,10 @@ With m links, there are 2m calls of `cross`, 3m + 1 of `finish` and at most 3m o
 
 **Serving.** Each node goes to one of its nearest hubs, with the right journey and first link. Every node along its route has that same hub. The other fields of a `Service` are exactly as in their table.
 
-**Usual hubs.** If the list is left out, or every entry is none, each node goes to the lowest of its nearest hubs. With any list, a node gets its first choice if that's also the first choice of every node on the way, and no node could join a hub that it would choose over the one that it has. Every journey, their sum and the worst-served node are the same as without the list, and so is any failure.
+**Usual hubs.** If the list is left out, or every entry is none, each node goes to the lowest of its nearest hubs. With any list:
+- Every journey, their sum and the worst-served node are the same as without it, and so is any failure.
+- A node gets its [first choice](#usual-hubs) if that's also the first choice of every node on the way.
+- Otherwise it may lose its usual hub, even in a tie. It gets the best hub that it can join, given where its neighbors went. If nodes that are 0 apart want to go through each other, the proof doesn't say which gives way.
 
 **A plan.** Its new hubs are allowed sites, in order and with no repeats. It keeps to your limit or budget, and states its true longest journey. No other list of allowed sites beats it, on the first aim or, in a tie, on the second.
 
@@ -123,11 +126,11 @@ With m links, there are 2m calls of `cross`, 3m + 1 of `finish` and at most 3m o
 None of those calls panics, given lists of the right size and roots, hubs, usual hubs and sites that are nodes.
 
 **A fold of your own,** when it returns:
-- If `combine` ignores order and grouping, each node's answer and both sides of each link equal a separate recursive fold (`separate_fold`, in terms.stet). Your functions may fail or panic. The separate fold is then made with *models* of them, which always return and agree with yours whenever yours do, as `+%` does with `+`. It's the model of `combine` that has to ignore order and grouping.
-- Whatever `combine` does, each answer counts every node exactly once, and each side counts just its own nodes.
-- It makes the number of calls given above. The proof counts them in three helpers, and it's only tested that none goes round those.
+- If `combine` ignores order and grouping, each node's answer and both sides of each link equal a separate recursive fold (`separate_fold`, in terms.stet). If your functions can fail or panic, the separate fold uses *models* of them. A model always returns, and gives the same result whenever your function returns, as `+%` does for `+`. Then it's the model of `combine` that has to ignore order and grouping.
+- Whatever `combine` does, every node goes into each answer exactly once, and only a side's own nodes go into that side.
+- It makes the number of calls given above. The proof counts the calls that go through three helpers in fold.stet. That there are no others is only tested.
 
-The first is proved for a copy of the example at the top of this page, for the demo's fold, for functions that can fail, and for any functions with a Text answer and a List branch. A proof only covers the types that it's given, so for others, cite a lemma from laws.stet in a function of your own:
+Those proofs only cover the types that this package folds with. The match with separate folds is proved for a copy of the example at the top of this page, for the demo's fold, and for any functions, even ones that can fail, with a `Text` answer and a `List<Int>` branch. To prove something about another fold, cite a lemma from laws.stet in a function of your own:
 
 | Lemma | What it shows |
 |-|-|
@@ -137,7 +140,7 @@ The first is proved for a copy of the example at the top of this page, for the d
 
 **A fold whose function fails** stops there, and passes that failure on. It never fails otherwise. That's proved for one fold, `sizes` in proved.stet, all three of whose functions can fail.
 
-**`fold` itself** never panics or runs forever, unless one of your functions does. That's proved for any functions with a Text answer and a List branch. For others, write `claim never panics` on the function that calls it.
+**`fold` itself** never panics or runs forever, unless one of your functions does. That's proved for any functions with a `Text` answer and a `List<Int>` branch. For others, write `claim never panics` on the function that calls it.
 
 ## What's checked as it runs
 A list of the wrong size, or a root, hub, usual hub or site that isn't a node, panics. Nothing checks that your `combine` ignores order and grouping, unless you prove it.
@@ -146,7 +149,8 @@ A list of the wrong size, or a root, hub, usual hub or site that isn't a node, p
 - Folds whose functions have effects, such as changing a variable. The claims about answers leave those out.
 - That a ready-made fold reports an overflow as `too_large`, and not as another `MeasureError`.
 - That order and repeats in `open` or `sites` don't change which of several tied plans you get.
-- Which of two nodes that are 0 apart gets its way, if each would go through the other.
+- Which of two nodes that are 0 apart gets its way, if each would go through the other. That's tested with two hubs. With three, the wrong node can get its way, as REVIEWS.md shows.
+- That passing everyone's present hubs as `usual_hubs` moves only those whose journey a new hub shortens.
 - Scores of other types, and the wording of each refusal.
 - Time. The proofs count calls of your functions, and not other work. test/large.stet runs each call on a million nodes, and prints how long it took.
 
