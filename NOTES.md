@@ -1,8 +1,7 @@
 # Notes
 
 ## Open questions
-1. **May usual hubs split an area?** The ticket's tie rule can clash with rule 7, which it doesn't mention. Take links (0, 1), (0, 2), (0, 3) and hubs 1, 2, so that nodes 0 and 3 are both tied. If only node 3's usual hub is 2, the ticket sends it there through node 0, which goes to hub 1. If only node 0's is, the ticket sends node 3 to hub 1 through node 0, which goes to hub 2. For now rule 7 wins, on just such inputs: node 3 goes where node 0 does. So a node can still lose its usual hub in a tie.
-2. **If they may not, who should give way?** For now it's the node that's farther along from the hubs, whatever it weighs, and even if the node on its way has no usual hub. Node 0 could follow node 3 instead, but that needs a rule for when several nodes behind it disagree.
+None.
 
 ## Rules that must always hold
 1. If my combining function ignores order and grouping, each node's answer is what I'd get from a separate fold rooted there.
@@ -11,7 +10,7 @@
 4. Input with a loop or a disconnected part is refused, and every real tree is accepted.
 5. The rebuilt tree has the root that I asked for, and exactly the links that I gave. Its `children` and `order` have each node in its place, once.
 6. A ready-made fold gives me exact numbers, or else it fails. It never gives a wrong one, and only fails for a negative amount, or for an answer or a total weight that doesn't fit in an Int.
-7. Every node is served by a nearest hub, and every node along its route is served by that same hub, so each hub's area is one connected piece.
+7. Every node is served by a nearest hub, and every node along its route is served by that same hub, so each hub's area is one connected piece. Usual hubs never split an area.
 8. A plan builds only at allowed sites, keeps to my limit or budget, and states its true longest journey. No other plan beats it.
 9. Serving and planning give me exact numbers, or else fail for the first of these that applies: a negative length, a negative weight, a negative limit or budget, no hub, a node that's out of reach, and a number in the answer (or, for serving, a total weight) that doesn't fit in an Int. A distance that's no part of the answer never causes a failure.
 10. Nobody travels farther for a list of usual hubs. Every journey, the sum, and the node with the longest journey are just as they'd be without it, and it causes no new failure.
@@ -34,6 +33,7 @@
 - A node's first choice is its usual hub if that's one of its nearest hubs, and otherwise the lowest of those. Any node may have a usual hub, even if it doesn't count or is a hub itself.
 - A node gets its first choice if that's also the first choice of every node on the way. So everyone does, unless that would break rule 7.
 - Otherwise a node chooses in the same way among the nearest hubs that it can join: itself, and the hubs of those neighbors whose routes don't come through it.
+- Where first choices would split an area, the node that's farther along from the hubs gives way, whatever it weighs, and even if the node on its way has no usual hub.
 - If two nodes that are 0 apart would each go through the other, the one that's fewer links from node 0 gets its way.
 - A hub is a node like any other, so it can be served by another that's 0 away. It's still listed, and serves a weight of 0.
 - Serving gives a journey for every node, so it fails if one doesn't fit, even at a node that doesn't count. A plan ignores such a node.

@@ -91,7 +91,7 @@ Serving takes linear time, which is 0.1 to 0.2 s on a million nodes. A plan make
 
 To open a hub without moving anyone whose journey it doesn't shorten, pass where they go now: `usual_hubs: service.routes.map(route => some(route.hub))`.
 
-**Each hub's area stays one connected piece, even if that costs a node its first choice.** A node gets its first choice if that's also the first choice of every node on the way. Otherwise it chooses in the same way among the nearest hubs that it can join: itself, and the hubs of those neighbors whose routes don't come through it. So a village whose only road is through a tied junction goes where the junction does, and you should give junctions usual hubs too. If two nodes that are 0 apart would each go through the other, the one that's fewer links from node 0 gets its way.
+**Each hub's area stays one connected piece, even if that costs a node its first choice.** A node gets its first choice if that's also the first choice of every node on the way. Otherwise it chooses in the same way among the nearest hubs that it can join: itself, and the hubs of those neighbors whose routes don't come through it. So a village whose only road is through a tied junction goes where the junction does, whatever it weighs, and even if the junction has no usual hub. You should give junctions usual hubs too. If two nodes that are 0 apart would each go through the other, the one that's fewer links from node 0 gets its way.
 
 ## Writing a fold
 A fold has two types, written `fold<Answer, Branch>`, which are often the same.

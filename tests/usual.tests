@@ -65,12 +65,17 @@ test "usual hubs don't stand in for hubs" {
   expect line(5).serve([], usual_hubs: [0, 0, 0, 0, 0]) fails :no_hub
 }
 
-// In the next four tests, giving each node its first choice would split an area.
+// In the next five tests, giving each node its first choice would split an area.
 
 test "a node loses its usual hub if the way there is through another area" {
   service = star().serve([1, 2], usual_hubs: [none, none, none, 2])
   expect hubs_of(service) == [1, 1, 2, 1]
   expect weights_of(service) == [3, 1] and service.link_weights == [2, 0, 1]
+}
+
+test "it gives way whatever it weighs, even to an empty junction with no usual hub" {
+  service = star().serve([1, 2], weights: [0, 1, 1, 100_000], usual_hubs: [none, none, none, 2])
+  expect hubs_of(service) == [1, 1, 2, 1]
 }
 
 test "a node follows one on its way that keeps its usual hub" {
