@@ -15,6 +15,7 @@ None.
 9. Serving and planning give me exact numbers, or else fail for the first of these that applies: a negative length, a negative weight, a negative limit or budget, no hub, a node that's out of reach, and a number in the answer (or, for serving, a total weight) that doesn't fit in an Int. A distance that's no part of the answer never causes a failure.
 10. Nobody travels farther for a list of usual hubs. Every journey, the sum, and the node with the longest journey are just as they'd be without it, and it causes no new failure.
 11. If I leave out the usual hubs, or every entry is none, a tie goes to the lowest hub number.
+12. Every node goes to the one hub that README.md's tie rule gives it, however many hubs tie and however many lengths are 0.
 
 ## Other rules
 - The traffic across a link is the number of pairs of nodes whose path uses it, with each pair counted once. If nodes have weights, a pair counts as the product of its two.
@@ -34,7 +35,6 @@ None.
 - A node gets its first choice if that's also the first choice of every node on the way. So everyone does, unless that would break rule 7.
 - Otherwise a node chooses in the same way among the nearest hubs that it can join: itself, and the hubs of those neighbors whose routes don't come through it.
 - Where first choices would split an area, the node that's farther along from the hubs gives way, whatever it weighs, and even if the node on its way has no usual hub.
-- If two nodes that are 0 apart would each go through the other, the one that's fewer links from node 0 gets its way.
 - A hub is a node like any other, so it can be served by another that's 0 away. It's still listed, and serves a weight of 0.
 - Serving gives a journey for every node, so it fails if one doesn't fit, even at a node that doesn't count. A plan ignores such a node.
 - An empty list of sites allows none, which differs from leaving the list out.

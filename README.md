@@ -91,7 +91,25 @@ Serving takes linear time, which is 0.1 to 0.2 s on a million nodes. A plan make
 
 To open a hub without moving anyone whose journey it doesn't shorten, pass where they go now: `usual_hubs: service.routes.map(route => some(route.hub))`.
 
-**Each hub's area stays one connected piece, even if that costs a node its first choice.** A node gets its first choice if that's also the first choice of every node on the way. Otherwise it chooses in the same way among the nearest hubs that it can join: itself, and the hubs of those neighbors whose routes don't come through it. So a village whose only road is through a tied junction goes where the junction does, whatever it weighs, and even if the junction has no usual hub. You should give junctions usual hubs too. If two nodes that are 0 apart would each go through the other, the one that's fewer links from node 0 gets its way.
+**Each hub's area stays one connected piece, even if that costs a node its first choice.** A node gets its first choice if that's also the first choice of every node on the way. Otherwise it chooses in the same way among the nearest hubs that it can join: itself, and the hubs of those neighbors whose routes don't come through it. So a village whose only road is through a tied junction goes where the junction does, whatever it weighs, and even if the junction has no usual hub. You should give junctions usual hubs too.
+
+### The tie rule
+If two nodes that are 0 apart would each go through the other, the rules above can allow more than one answer. This one gives every node exactly one hub, on any input, and keeps all of them.
+
+Of two hubs, the *better* for a node is the nearer, or in a tie its usual hub, or else the lower. Hang the tree from node 0, and go over it twice:
+1. **Going up,** each node *picks* the best out of itself, if it's a hub, and the picks of the nodes just below it. It has no pick if there's no hub at or below it.
+2. **Going down,** node 0 goes to its pick. Every other node goes to the better of its own pick and the hub that the node just above it goes to.
+
+**The rule's limit is that a node passes up only its own pick.** So even node 0 can miss a usual hub that the other rules would allow. Take links (0, 1), (1, 2), (1, 3), all of length 0, and hubs 0, 2, 3:
+
+| Node | Usual hub | Going up, it picks | Going down, it goes to |
+|-|-|-|-|
+| 0 | 3 | 0, out of 0 and 2 | 0 |
+| 1 | none | 2, out of 2 and 3 | 0, out of 2 and 0 |
+| 2 | 3 | 2 | 0, out of 2 and 0 |
+| 3 | 3 | 3 | 3, out of 3 and 0 |
+
+All four could have gone to hub 3, but node 1 doesn't pass it up. They do if you make it node 1's usual hub too.
 
 ## Writing a fold
 A fold has two types, written `fold<Answer, Branch>`, which are often the same.
@@ -149,7 +167,7 @@ A list of the wrong size, or a root, hub, usual hub or site that isn't a node, p
 - Folds whose functions have effects, such as changing a variable. The claims about answers leave those out.
 - That a ready-made fold reports an overflow as `too_large`, and not as another `MeasureError`.
 - That order and repeats in `open` or `sites` don't change which of several tied plans you get.
-- Which of two nodes that are 0 apart gets its way, if each would go through the other. That's tested with two hubs. With three, the wrong node can get its way, as REVIEWS.md shows.
+- That every node goes to the hub that [the tie rule](#the-tie-rule) gives it.
 - That passing everyone's present hubs as `usual_hubs` moves only those whose journey a new hub shortens.
 - Scores of other types, and the wording of each refusal.
 - Time. The proofs count calls of your functions, and not other work. test/large.stet runs each call on a million nodes, and prints how long it took.

@@ -44,6 +44,10 @@ pub data Area { hub: Int, weight: Int }
 // of the nearest, and otherwise to the lowest. But a route never passes a node that has another
 // hub, so a node whose way is barred like that chooses among the hubs that it can still join.
 //
+// In full, with the tree hung from node 0: going up, each node picks the best out of itself, if
+// it's a hub, and the picks just below it. Going down, it takes the better of its pick and the hub
+// of the node just above it.
+//
 // A node counts if its weight is above 0. Order and repeats in `hubs` make no difference.
 pub fn Tree.serve(
   self,

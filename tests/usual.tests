@@ -101,3 +101,27 @@ test "two hubs that are 0 apart don't swap, and the one nearer node 0 gets its w
   bent = Tree(3, [(0, 2), (2, 1)])
   expect hubs_of(bent.serve([1, 2], [1, 0], usual_hubs: [none, 2, 1])) == [1, 1, 1]
 }
+
+// In the next two tests, the other rules would also let node 0 have its usual hub.
+
+test "of three hubs that are 0 away, a junction passes up only its own pick" {
+  tree = Tree(4, [(0, 1), (1, 2), (1, 3)])
+  km = [0, 0, 0]
+  service = tree.serve([0, 2, 3], km, usual_hubs: [3, none, 3, 3])
+  expect hubs_of(service) == [0, 0, 0, 3]
+  expect weights_of(service) == [3, 0, 1] and service.link_weights == [2, 1, 0]
+
+  expect hubs_of(tree.serve([0, 3], km, usual_hubs: [3, none, 3, 3])) == [3, 3, 3, 3]
+  expect hubs_of(tree.serve([0, 2, 3], km, usual_hubs: [3, 3, 3, 3])) == [3, 3, 3, 3]
+}
+
+test "it does the same if the hubs are well apart" {
+  tree = Tree(6, [(0, 1), (1, 2), (0, 3), (2, 4), (1, 5)])
+  service = tree.serve([3, 4, 5], [0, 0, 5, 5, 5], usual_hubs: [5, none, 5, none, none, none])
+  expect hubs_of(service) == [3, 3, 3, 3, 4, 5]
+  expect weights_of(service) == [4, 1, 1] and service.total_journey == 15
+}
+
+test "node 0 can't have its usual hub through a hub that would rather serve itself" {
+  expect hubs_of(line(3).serve([0, 1, 2], [0, 0], usual_hubs: [2, 0, 2])) == [0, 0, 2]
+}
