@@ -155,6 +155,35 @@ fn best_to_join(
   options.min_by(((journey, hub)) => (journey, hub != usual, hub))?.1
 }
 
+// Each node's hub, by the README's tie rule as a reader would apply it.
+fn hubs_by_tie_rule(tree: Tree, hubs: [Int], lengths: [Int], usual_hubs: [Int?]) -> List<Int> {
+  nodes = List.filled_by(tree.node_count, node => node)
+  paths = nodes.map(node => paths_from(tree, node))
+  depths = paths[0].map(path => path.size)
+  downward = nodes.sorted_by(node => depths[node])
+  neighbors = nodes.map(node => nodes.filter(other => paths[node][other].size == 1))
+  best_first = nodes.map(node => {
+    hubs.sorted_by(hub => (path_length(paths[node][hub], lengths), hub != usual_hubs[node], hub))
+  })
+
+  var picks = List<Int?>.filled(nodes.size, none)
+  for node in reverse downward {
+    below = neighbors[node].filter(other => depths[other] > depths[node])
+    picks[node] =
+      best_first[node].first_where(hub => hub == node or below.any(other => picks[other] == hub))
+  }
+
+  var chosen = Map<Int, Int>()
+  for node in downward {
+    above = neighbors[node].filter(other => depths[other] < depths[node])
+    chosen[node] = best_first[node].first_where(
+      hub => hub == picks[node] or above.any(other => chosen[other] == hub)
+    ) else panic("there's a hub")
+  }
+
+  nodes.map(node => chosen[node])
+}
+
 fn expect_usual_rules(tree: Tree, hubs: [Int], lengths: [Int], weights: [Int], usual_hubs: [Int?]) {
   found = service_if_it_fits(tree, hubs, lengths, weights, usual_hubs)
   without = service_if_it_fits(tree, hubs, lengths, weights)
@@ -165,6 +194,7 @@ fn expect_usual_rules(tree: Tree, hubs: [Int], lengths: [Int], weights: [Int], u
   expect service.worst_served == without?.worst_served
 
   chosen = service.routes.map(route => route.hub)
+  expect chosen == hubs_by_tie_rule(tree, hubs, lengths, usual_hubs)
   expect service == plain_service(tree, hubs, lengths, weights, chosen)
 
   wanted = first_choices(tree, hubs, lengths, usual_hubs)
@@ -173,6 +203,15 @@ fn expect_usual_rules(tree: Tree, hubs: [Int], lengths: [Int], weights: [Int], u
     expect hub == wanted[node] or not has_clear_way(tree, wanted, node)
     expect hub == best_to_join(tree, hubs, lengths, service.routes, node, usual_hubs[node])
   }
+}
+
+// Most are hubs, and the rest are none or any node.
+fn random_usual_hubs(edit rng: random.Rng, count: Int, hubs: [Int]) -> List<Int?> {
+  List<Int?>.filled_by(count, _ => match rng.below(5) {
+    0 => none
+    1 => rng.below(count)
+    else => hubs[rng.below(hubs.size)]
+  })
 }
 
 test "usual hubs are kept as far as areas stay connected" (
@@ -185,15 +224,24 @@ test "usual hubs are kept as far as areas stay connected" (
   lengths = random_amounts(edit rng, count - 1, each(:tiny, :huge))
   weights = random_amounts(edit rng, count, each(:tiny, :huge))
   hubs = random_nodes(edit rng, each(3, count), tree)
+  expect_usual_rules(tree, hubs, lengths, weights, random_usual_hubs(edit rng, count, hubs))
+}
 
-  // Most are hubs, and the rest are none or any node.
-  usual_hubs = List<Int?>.filled_by(count, _ => match rng.below(5) {
-    0 => none
-    1 => rng.below(count)
-    else => hubs[rng.below(hubs.size)]
-  })
+test "every node follows the tie rule, with three or more hubs and many lengths of 0" (
+  shape: Shape,
+  seed: u64,
+) {
+  var rng = random.new(seed)
+  count = rng.between(3, each(7, 24))
+  tree = shuffled_tree(shape, count, seed)
+  share_of_zeros = each(0.5, 0.8, 1.0)
+  lengths = List.filled_by(count - 1, _ => if rng.chance(share_of_zeros) { 0 } else { 1 })
+  weights = random_amounts(edit rng, count, :varied)
 
-  expect_usual_rules(tree, hubs, lengths, weights, usual_hubs)
+  var nodes = List.filled_by(count, node => node)
+  rng.shuffle(edit nodes)
+  hubs = nodes[..rng.between(3, each(3, count))]
+  expect_usual_rules(tree, hubs, lengths, weights, random_usual_hubs(edit rng, count, hubs))
 }
 
 // Links of length 0 let a route run either way, so this tries every mix of them on four nodes.
