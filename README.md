@@ -135,7 +135,8 @@ With m links, there are 2m calls of `cross`, 3m + 1 of `finish` and at most 3m o
 **Usual hubs.** If the list is left out, or every entry is none, each node goes to the lowest of its nearest hubs. With any list:
 - Every journey, their sum and the worst-served node are the same as without it, and so is any failure.
 - A node gets its [first choice](#usual-hubs) if that's also the first choice of every node on the way.
-- Otherwise it may lose its usual hub, even in a tie. It gets the best hub that it can join, given where its neighbors went. If nodes that are 0 apart want to go through each other, the proof doesn't say which gives way.
+- Otherwise it may lose its usual hub, even in a tie. It gets the best hub that it can join, given where its neighbors went.
+- Every node goes to the hub that [the tie rule](#the-tie-rule) gives it, and that rule allows no other.
 
 **A plan.** Its new hubs are allowed sites, in order and with no repeats. It keeps to your limit or budget, and states its true longest journey. No other list of allowed sites beats it, on the first aim or, in a tie, on the second.
 
@@ -167,7 +168,6 @@ A list of the wrong size, or a root, hub, usual hub or site that isn't a node, p
 - Folds whose functions have effects, such as changing a variable. The claims about answers leave those out.
 - That a ready-made fold reports an overflow as `too_large`, and not as another `MeasureError`.
 - That order and repeats in `open` or `sites` don't change which of several tied plans you get.
-- That every node goes to the hub that [the tie rule](#the-tie-rule) gives it.
 - That passing everyone's present hubs as `usual_hubs` moves only those whose journey a new hub shortens.
 - Scores of other types, and the wording of each refusal.
 - Time. The proofs count calls of your functions, and not other work. test/large.stet runs each call on a million nodes, and prints how long it took.

@@ -72,6 +72,8 @@ pub fn Tree.serve(
     join_best_areas(self, hubs, lengths, usual_hubs, result.routes)
   }
 
+  spec tie_rule = TieRule { tree: self, hubs, lengths, usual_hubs }
+  claim if succeeds { tie_rule.is_followed(result.routes) }
   claim if succeeds { stay_in_areas(self, result.routes) }
   claim if succeeds {
     result.areas.map(area => area.hub) == range_list(0, @node_count).filter(node => hubs.has(node))
@@ -120,6 +122,7 @@ pub fn Tree.serve(
   routes = all_in_range(nearest)
   proof routes_are_right(self, hubs, is_hub, lengths, nearest, routes)
   proof first_choices_are_kept(self, hubs, lengths, usual_hubs, routes)
+  proof follows_tie_rule(tie_rule, is_hub, nearest, routes)
   proof totals_journeys(self, hubs, lengths, weights, routes)
   proof routes_stay_in_areas(self, is_hub, lengths, usual_hubs, nearest, routes)
   served = @weigh_areas(routes, weights)
@@ -186,6 +189,7 @@ fn Tree.nearest(self, is_hub: [Bool], lengths: [Int]?, usual_hubs: [Int?]? = non
   proved require has_size(lengths, @links.size) and has_no_negative(lengths)
   claim are_sound(self, is_hub, lengths, usual_hubs, result)
   claim are_settled(self, lengths, usual_hubs, result)
+  claim come_from_picks(self, is_hub, lengths, usual_hubs, result)
   claim are_near_enough(self, is_hub, lengths, result)
   claim if has_no_usual(self, usual_hubs) { are_nearest(self, is_hub, lengths, result) }
 
@@ -201,14 +205,18 @@ fn Tree.nearest(self, is_hub: [Bool], lengths: [Int]?, usual_hubs: [Int?]? = non
     proof offers_inward(self, lengths, usual_hubs, before, routes, at)
   }
 
+  spec picked = routes
+  prove are_picked(self, is_hub, lengths, usual_hubs, picked)
   for at, crossing in reverse @inward {
     invariant are_sound(self, is_hub, lengths, usual_hubs, routes)
     invariant are_offered(self, lengths, usual_hubs, routes, @inward.size, at)
+    invariant improve_on(self, usual_hubs, picked, routes)
 
     spec before = routes
     offer(edit routes, lengths, usual_hubs, crossing.reversed())
     proof stays_sound(self, is_hub, lengths, usual_hubs, before, routes, crossing.reversed())
     proof offers_outward(self, lengths, usual_hubs, before, routes, at)
+    proof keeps_improving(self, lengths, usual_hubs, picked, before, routes, at)
   }
 
   proof ends_settled(self, lengths, usual_hubs, routes)

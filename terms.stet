@@ -393,6 +393,69 @@ pub spec fn join_best_areas(
   }
 }
 
+// How many links a node is from node 0.
+pub spec fn depth_of(tree: Tree, node: Int) -> Int {
+  claim 0 <= result <= tree.links.size
+
+  tree.distance(none, node, 0)
+}
+
+// Whether one node hangs from another, when the tree is hung from node 0.
+pub spec fn is_just_below(tree: Tree, lower: Int, upper: Int) -> Bool {
+  (tree.links.has((lower, upper)) or tree.links.has((upper, lower)))
+    and depth_of(tree, lower) == depth_of(tree, upper) + 1
+}
+
+// What the tie rule is applied to.
+pub spec data TieRule { tree: Tree, hubs: [Int], lengths: [Int]?, usual_hubs: [Int?]? }
+
+// The hub that's nearer to a node, or in a tie its usual one, or else the lower.
+pub spec fn TieRule.better(self, node: Int, first: Int?, second: Int?) -> Int? {
+  a = first else return second
+  b = second else return first
+  (to_a, to_b) = (@tree.distance(@lengths, node, a), @tree.distance(@lengths, node, b))
+  if is_no_worse(usual_at(@usual_hubs, node), to_a, a, to_b, b) { a } else { b }
+}
+
+// What a node picks going up, if it only looks below it at the first `size` nodes.
+pub spec fn TieRule.pick_among(self, node: Int, size: Int) -> Int? {
+  decreases (@tree.node_count - depth_of(@tree, node), size)
+
+  if size <= 0 {
+    return if @hubs.has(node) { node } else { none }
+  }
+
+  earlier = @pick_among(node, size - 1)
+  if not is_just_below(@tree, size - 1, node) { return earlier }
+  @better(node, earlier, @pick_among(size - 1, @tree.node_count))
+}
+
+pub spec fn TieRule.pick(self, node: Int) -> Int? { @pick_among(node, @tree.node_count) }
+
+// Whether node 0 goes to its pick, and every other node to the better of its pick and the hub of
+// the node just above it.
+pub spec fn TieRule.is_followed(self, routes: [Route]) -> Bool {
+  hub_of(routes, 0) == @pick(0)
+    and every node in 0..@tree.node_count, upper in 0..@tree.node_count {
+      if is_just_below(@tree, node, upper) {
+        hub_of(routes, node) == @better(node, @pick(node), hub_of(routes, upper))
+      }
+    }
+}
+
+// The rule leaves no choice, at any node.
+pub proof fn tie_rule_has_one_answer(rule: TieRule, first: [Route], second: [Route], node: Int) {
+  require rule.is_followed(first), rule.is_followed(second), 0 <= node < rule.tree.node_count
+  decreases depth_of(rule.tree, node)
+  claim hub_of(first, node) == hub_of(second, node)
+
+  removes_every_node(rule.tree.links, rule.tree.inward, 0)
+  if rule.tree.inward.find_where(step => step.from == node) is some(at) {
+    leads_up(rule.tree, at)
+    tie_rule_has_one_answer(rule, first, second, rule.tree.inward[at].to)
+  }
+}
+
 // Whether a link is on the path from a node to its hub.
 pub spec fn is_on_route(tree: Tree, routes: [Route], link: Int, node: Int) -> Bool {
   routes.get(node) is some(route) and separates(tree.links, link, node, route.hub)
