@@ -16,6 +16,7 @@ None.
 10. Nobody travels farther for a list of usual hubs. Every journey, the sum, and the node with the longest journey are just as they'd be without it, and it causes no new failure.
 11. If I leave out the usual hubs, or every entry is none, a tie goes to the lowest hub number.
 12. Every node goes to the one hub that README.md's tie rule gives it, however many hubs tie and however many lengths are 0.
+13. If I open a hub and pass everyone's present hub as their usual one, only those whose journey gets shorter move.
 
 ## Other rules
 - The traffic across a link is the number of pairs of nodes whose path uses it, with each pair counted once. If nodes have weights, a pair counts as the product of its two.

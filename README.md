@@ -89,7 +89,9 @@ Serving takes linear time, which is 0.1 to 0.2 s on a million nodes. A plan make
 ### Usual hubs
 `usual_hubs` has an entry for each node: the hub that it has always used, or none. Any node may have one, even if it doesn't count or is a hub itself. A node's *first choice* is its usual hub if that's one of its nearest hubs, and otherwise the lowest of those. So a usual hub that's farther away, or isn't in `hubs`, is ignored. The list changes no journey, and causes no failure.
 
-To open a hub without moving anyone whose journey it doesn't shorten, pass where they go now: `usual_hubs: service.routes.map(route => some(route.hub))`.
+**Opening a hub can move a tied node between two other hubs.** Take links (0, 1), (0, 2), (1, 3), (1, 4) with lengths 0, 5, 5, 5, where only node 0 has a usual hub, which is 4. With hubs 2 and 4, node 0 goes to hub 4. Open hub 3, and node 1 picks that in place of hub 4, so node 0 goes to hub 2. It can happen with no length of 0, too.
+
+To avoid that, pass every node's present hub as its usual one: `usual_hubs: service.routes.map(route => some(route.hub))`. Then only those whose journey gets shorter move.
 
 **Each hub's area stays one connected piece, even if that costs a node its first choice.** A node gets its first choice if that's also the first choice of every node on the way. Otherwise it chooses in the same way among the nearest hubs that it can join: itself, and the hubs of those neighbors whose routes don't come through it. So a village whose only road is through a tied junction goes where the junction does, whatever it weighs, and even if the junction has no usual hub. You should give junctions usual hubs too.
 
@@ -138,6 +140,8 @@ With m links, there are 2m calls of `cross`, 3m + 1 of `finish` and at most 3m o
 - Otherwise it may lose its usual hub, even in a tie. It gets the best hub that it can join, given where its neighbors went.
 - Every node goes to the hub that [the tie rule](#the-tie-rule) gives it, and that rule allows no other.
 
+**Opening hubs.** If you add hubs, keep the same lengths and weights, and pass every node's present hub as its usual one, a node moves exactly when its journey gets shorter.
+
 **A plan.** Its new hubs are allowed sites, in order and with no repeats. It keeps to your limit or budget, and states its true longest journey. No other list of allowed sites beats it, on the first aim or, in a tie, on the second.
 
 **When serving or planning fails.** Each call fails exactly when one of the reasons in the table applies, and with the first that does.
@@ -168,7 +172,6 @@ A list of the wrong size, or a root, hub, usual hub or site that isn't a node, p
 - Folds whose functions have effects, such as changing a variable. The claims about answers leave those out.
 - That a ready-made fold reports an overflow as `too_large`, and not as another `MeasureError`.
 - That order and repeats in `open` or `sites` don't change which of several tied plans you get.
-- That passing everyone's present hubs as `usual_hubs` moves only those whose journey a new hub shortens.
 - Scores of other types, and the wording of each refusal.
 - Time. The proofs count calls of your functions, and not other work. test/large.stet runs each call on a million nodes, and prints how long it took.
 

@@ -142,3 +142,36 @@ pub fn serve_both_ways(
 
   (tree.serve(hubs, lengths, weights, usual_hubs), tree.serve(hubs, lengths, weights))
 }
+
+// If everyone's present hub is their usual one, new hubs move just those whose journey gets
+// shorter.
+pub fn open_hubs(
+  tree: Tree,
+  hubs: [Int],
+  new_hubs: [Int],
+  lengths: [Int]?,
+  weights: [Int]?,
+  usual_hubs: [Int?]?,
+) -> (Service, Service) {
+  claim if succeeds {
+    (before, after) = (result.0.routes, result.1.routes)
+    every node in 0..tree.node_count {
+      (after[node].hub != before[node].hub) == (after[node].journey < before[node].journey)
+    }
+  }
+
+  first = tree.serve(hubs, lengths, weights, usual_hubs)
+  more_hubs = hubs + new_hubs
+  present = first.routes.map(route => some(route.hub))
+  second = tree.serve(more_hubs, lengths, weights, present)
+  prove every node in 0..tree.node_count {
+    (second.routes[node].hub != first.routes[node].hub)
+      == (second.routes[node].journey < first.routes[node].journey)
+  } by {
+    reroot.moves_only_if_nearer(
+      tree, hubs, more_hubs, lengths, present, first.routes, second.routes, node,
+    )
+  }
+
+  (first, second)
+}

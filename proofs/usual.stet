@@ -51,3 +51,56 @@ proof fn first_choices_are_kept(
     }
   }
 }
+
+// A stop on a node's route has the same hub.
+proof fn shares_hub_with_stop(tree: Tree, routes: [Route], node: Int, stop: Int) {
+  require routes.size == tree.node_count, stay_in_areas(tree, routes)
+  require 0 <= node < tree.node_count, 0 <= stop < tree.node_count
+  require is_on_the_way(tree, node, stop, routes[node].hub)
+  claim routes[stop].hub == routes[node].hub
+
+  if stop != node {
+    steps_toward(tree, none, stop, node)
+    prove is_on_route(tree, routes, link_toward(tree, stop, node), node)
+  }
+}
+
+// If a node's present hub is still among its nearest, the same goes for every node on the way, and
+// so it's the first choice of them all.
+internal proof fn moves_only_if_nearer(
+  tree: Tree,
+  hubs: [Int],
+  more_hubs: [Int],
+  lengths: [Int]?,
+  present: [Int?]?,
+  before: [Route],
+  after: [Route],
+  node: Int,
+) {
+  require has_no_negative(lengths), 0 <= node < tree.node_count
+  require every hub in hubs { 0 <= hub < tree.node_count and more_hubs.has(hub) }
+  require are_shortest(tree, hubs, lengths, before), stay_in_areas(tree, before)
+  require every other, route in before { usual_at(present, other) == route.hub }
+  require are_shortest(tree, more_hubs, lengths, after)
+  require keep_first_choices(tree, more_hubs, lengths, present, after)
+  claim (after[node].hub != before[node].hub) == (after[node].journey < before[node].journey)
+
+  spec hub = before[node].hub
+  if after[node].journey >= before[node].journey {
+    prove every stop in 0..tree.node_count {
+      if is_on_the_way(tree, node, stop, hub) {
+        is_first_choice(tree, more_hubs, lengths, present, stop, hub)
+      }
+    } by {
+      shares_hub_with_stop(tree, before, node, stop)
+      no_shortcut(tree, lengths, node, stop, hub)
+      prove every other in more_hubs {
+        tree.distance(lengths, stop, hub) <= tree.distance(lengths, stop, other)
+      } by {
+        no_shortcut(tree, lengths, node, stop, other)
+      }
+    }
+
+    prove is_agreed(tree, more_hubs, lengths, present, node, hub)
+  }
+}

@@ -263,6 +263,24 @@ test "that holds for every choice of hubs and usual hubs on a small tree" {
   }
 }
 
+test "if all have their present hubs, new ones move just those whose journey gets shorter" (
+  shape: Shape,
+  count: SmallCount,
+  seed: u64,
+) {
+  tree = shuffled_tree(shape, count, seed)
+  var rng = random.new(seed)
+  lengths = List.filled_by(count - 1, _ => rng.below(2))
+  hubs = random_nodes(edit rng, each(3, count), tree)
+  before = tree.serve(hubs, lengths, usual_hubs: random_usual_hubs(edit rng, count, hubs)).routes
+
+  more_hubs = hubs + random_nodes(edit rng, each(1, 3), tree)
+  after = tree.serve(more_hubs, lengths, usual_hubs: before.map(route => some(route.hub))).routes
+  for node, route in after {
+    expect (route.hub != before[node].hub) == (route.journey < before[node].journey)
+  }
+}
+
 test "following first links leads to the hub, without leaving its area" (
   shape: Shape,
   count: SmallCount,

@@ -125,3 +125,16 @@ test "it does the same if the hubs are well apart" {
 test "node 0 can't have its usual hub through a hub that would rather serve itself" {
   expect hubs_of(line(3).serve([0, 1, 2], [0, 0], usual_hubs: [2, 0, 2])) == [0, 0, 2]
 }
+
+test "opening a hub can move a node between two others, unless all have their present hubs" {
+  tree = Tree(5, [(0, 1), (0, 2), (1, 3), (1, 4)])
+  km = [0, 5, 5, 5]
+  usual_hubs: List<Int?> = [4, none, none, none, none]
+  expect hubs_of(tree.serve([2, 4], km, usual_hubs: usual_hubs)) == [4, 4, 2, 4, 4]
+  expect hubs_of(tree.serve([2, 3, 4], km, usual_hubs: usual_hubs)) == [2, 2, 2, 3, 4]
+  expect hubs_of(tree.serve([2, 3, 4], km, usual_hubs: [4, 4, 2, 4, 4])) == [4, 4, 2, 3, 4]
+
+  no_zeros = [1, 6, 5, 5]
+  expect hubs_of(tree.serve([2, 4], no_zeros, usual_hubs: usual_hubs)) == [4, 4, 2, 4, 4]
+  expect hubs_of(tree.serve([2, 3, 4], no_zeros, usual_hubs: usual_hubs)) == [2, 3, 2, 3, 4]
+}
