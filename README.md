@@ -59,6 +59,8 @@ Nodes are numbered from 0, and a link's number is its place in your list. Keep n
 
 Lengths and weights are Ints, and are all 1 if you leave them out. A negative one fails with `MeasureError`, and so does an answer or (except in a plan) a total weight that doesn't fit in an Int. Ties between nodes go to the lowest number, unless you give `serve` usual hubs. Passing a list of the wrong size, or a root, hub, usual hub or site that isn't a node, panics.
 
+**Rounding can settle a tie between floating-point scores,** since `rooted_at_lowest` compares them exactly. If you fold total distances as floats on a line of 4 with lengths 0.3, 0.2, 0.1, nodes 1 and 2 score 0.8 and 0.7999999999999999 and node 2 wins, so use whole units where ties matter.
+
 ## Several hubs
 A node *counts* if its weight is above 0. Its *journey* is its distance to the nearest hub. The *longest journey* is among the nodes that count, and is 0 if none does. Order and repeats in a list of hubs or sites make no difference.
 
@@ -74,6 +76,8 @@ A node *counts* if its weight is above 0. Its *journey* is its distance to the n
 
 A `Plan` has the `new_hubs`, in order of number, and the `longest_journey` to an open or new hub. The hubs in `open` stay, cost nothing and needn't be allowed sites. New ones go only at `sites`, which is every node if you leave it out, and no node if it's empty. If plans tie, the same input always gives the same one.
 
+**A plan ignores total travel,** and uses weights only to see who counts: for two nodes that are 10 apart and weigh 1 and 100,000, it builds at the first, where people travel 1,000,000 in all, though the second would make that 10. To compare two plans' totals, work out `tree.serve(open + new_hubs, lengths, weights).total_journey` for each.
+
 A call fails for the first of these that applies:
 
 | Failure | When |
@@ -83,6 +87,8 @@ A call fails for the first of these that applies:
 | `HubError.no_hub` | You serve from an empty list, or plan for a budget where a node counts and no hub is open or can be opened. |
 | `HubError.out_of_reach(node)` | A counting node has no open hub or allowed site within the limit. It names the first. |
 | `MeasureError.too_large` | A number in the answer doesn't fit in an Int or, for `serve`, the total weight doesn't. No other distance causes a failure. |
+
+**A plan can succeed where serving from its hubs fails.** A plan ignores a node that doesn't count, but `serve` gives every node a journey, and fails with `too_large` if that one doesn't fit in an Int.
 
 Serving takes linear time, which is 0.1 to 0.2 s on a million nodes. A plan makes up to 64 linear passes, however many hubs it needs, and takes up to 4 s.
 

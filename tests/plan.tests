@@ -66,6 +66,21 @@ test "a plan for a budget fails for the first reason that applies" {
   expect "{HubError.negative_budget}" == "the budget is negative"
 }
 
+test "a plan ignores total travel, which serving from its hubs gives" {
+  (km, people) = ([10], [1, 100_000])
+  expect line(2).plan_for_budget(1, km, people) == plan([0], 10)
+  expect line(2).plan_for_limit(10, km, people) == plan([0], 10)
+  expect line(2).serve([0], km, people).total_journey == 1_000_000
+  expect line(2).serve([1], km, people).total_journey == 10
+}
+
+test "a plan can succeed where serving fails, for a node that doesn't count" {
+  (km, people) = ([1, most], [5, 5, 0])
+  expect line(3).plan_for_budget(1, km, people, sites: [0]) == plan([0], 1)
+  expect line(3).serve([0], km, people) fails :too_large
+  expect line(3).serve([1], km, people).total_journey == 5
+}
+
 test "only its longest journey can be too large for a plan for a budget" {
   expect line(3).plan_for_budget(1, [most, most], [most, most, most]) == plan([1], most)
   expect line(3).plan_for_budget(0, [most, most], [1, 1, 0], [0]) == plan([], most)

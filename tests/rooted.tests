@@ -1,5 +1,5 @@
 import reroot { Crossing, Rooted, RootedNode, Tree }
-import ./shapes { Shape, SmallCount, shuffled_tree }
+import ./shapes { Shape, SmallCount, line, shuffled_tree }
 
 test "a tree is rebuilt around the given node" {
   rooted = Tree(4, [(0, 1), (3, 1), (1, 2)]).rooted_at(2)
@@ -44,6 +44,22 @@ test "the lowest score wins, and a tie goes to the first node" {
   expect tree.rooted_at_lowest([(1, 9), (2, 0), (1, 8), (3, 0)]).root == 2
   expect tree.rooted_at_lowest([0.5, 0.75, 0.25, 0.25]).root == 2
   expect Tree(1, []).rooted_at_lowest([7]).order == [0]
+}
+
+test "rounding can settle a tie between float scores" {
+  km = [0.3, 0.2, 0.1]
+
+  // A part is its number of nodes, and their total distance.
+  parts = line(4).fold<(Int, F64), (Int, F64)>(
+    ((count, total), crossing) => (count, total + F64(count) * km[crossing.link]),
+    (a, b) => (a.0 + b.0, a.1 + b.1),
+    (_, branches) => if branches is some((count, total)) { (count + 1, total) } else { (1, 0.0) },
+  )
+
+  scores = parts.answers.map(answer => answer.1)
+  expect scores[1] == 0.8 and scores[2] == 0.7999999999999999
+  expect line(4).rooted_at_lowest(scores).root == 2
+  expect line(4).rooted_at_lowest(line(4).total_distances([3, 2, 1])).root == 1
 }
 
 test "a NaN doesn't win over a number" {
