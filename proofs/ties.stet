@@ -18,7 +18,6 @@ proof fn leads_up(tree: Tree, at: Int) {
   crosses_one_cut(tree)
   removes_every_node(tree.links, tree.inward, 0)
   if tree.inward.find_where(other => other.from == step.to) is some(next) { leads_up(tree, next) }
-  prove not separates(tree.links, step.link, step.to, 0)
   crosses_length(tree, none, step, 0)
 }
 
@@ -145,7 +144,7 @@ spec fn step_with_pick(rule: TieRule, node: Int) -> Int? {
   rule.tree.inward.find_where(step => step.to == node and rule.pick(step.from) == rule.pick(node))
 }
 
-// The same as `picks_best`, in terms of the tree's crossings.
+// A node picks itself, or else one of the tree's crossings brings it its pick.
 proof fn picks_by_step(rule: TieRule, node: Int) {
   spec pick = rule.pick(node)
   claim pick is none
@@ -251,6 +250,7 @@ proof fn follows_tie_rule(rule: TieRule, is_hub: [Bool], found: [Route?], routes
         hub_of(routes, node) == rule.better(node, rule.pick(node), hub_of(routes, upper))
       }
     } by {
+      // The inward pass finds the node's pick, and the outward one offers it the hub from above.
       finds_pick(rule, is_hub, picked, node)
       takes_better(rule, is_hub, picked, found, routes, node, upper)
     }

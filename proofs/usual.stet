@@ -59,10 +59,7 @@ proof fn shares_hub_with_stop(tree: Tree, routes: [Route], node: Int, stop: Int)
   require is_on_the_way(tree, node, stop, routes[node].hub)
   claim routes[stop].hub == routes[node].hub
 
-  if stop != node {
-    steps_toward(tree, none, stop, node)
-    prove is_on_route(tree, routes, link_toward(tree, stop, node), node)
-  }
+  if stop != node { steps_toward(tree, none, stop, node) }
 }
 
 // If a node's present hub is still among its nearest, the same goes for every node on the way, and
@@ -100,7 +97,5 @@ internal proof fn moves_only_if_nearer(
         no_shortcut(tree, lengths, node, stop, other)
       }
     }
-
-    prove is_agreed(tree, more_hubs, lengths, present, node, hub)
   }
 }
