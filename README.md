@@ -88,7 +88,7 @@ A call fails for the first of these that applies:
 | `HubError.out_of_reach(node)` | A counting node has no open hub or allowed site within the limit. It names the first. |
 | `MeasureError.too_large` | A number in the answer doesn't fit in an Int or, for `serve`, the total weight doesn't. No other distance causes a failure. |
 
-**A plan can succeed where serving from its hubs fails.** A plan ignores a node that doesn't count, but `serve` gives every node a journey, and fails with `too_large` if that one doesn't fit in an Int.
+**A plan can succeed where serving from its hubs fails.** A plan ignores a node that doesn't count, but `serve` gives every node a journey, and fails with `too_large` if any of them doesn't fit in an Int.
 
 Serving takes linear time, which is 0.1 to 0.2 s on a million nodes. A plan makes up to 64 linear passes, however many hubs it needs, and takes up to 4 s.
 
@@ -102,7 +102,7 @@ To avoid that, pass every node's present hub as its usual one: `usual_hubs: serv
 **Each hub's area stays one connected piece, even if that costs a node its first choice.** A node gets its first choice if that's also the first choice of every node on the way. Otherwise it chooses in the same way among the nearest hubs that it can join: itself, and the hubs of those neighbors whose routes don't come through it. So a village whose only road is through a tied junction goes where the junction does, whatever it weighs, and even if the junction has no usual hub. You should give junctions usual hubs too.
 
 ### The tie rule
-If two nodes that are 0 apart would each go through the other, the rules above can allow more than one answer. This one gives every node exactly one hub, on any input, and keeps all of them.
+If two nodes that are 0 apart would each go through the other, the rules above can allow more than one answer. The tie rule gives every node exactly one hub, on any input, and keeps all of those rules.
 
 Of two hubs, the *better* for a node is the nearer, or in a tie its usual hub, or else the lower. Hang the tree from node 0, and go over it twice:
 1. **Going up,** each node *picks* the best out of itself, if it's a hub, and the picks of the nodes just below it. It has no pick if there's no hub at or below it.
