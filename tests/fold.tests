@@ -1,5 +1,5 @@
 import reroot { Crossing, Tree }
-import ./shapes { Shape, SmallCount, shuffled_tree }
+import ./shapes { Shape, SmallCount, line, shuffled_tree }
 
 test "counting nodes gives the whole at each node, and the two parts at each link" {
   tree = Tree(4, [(0, 1), (2, 1), (1, 3)])
@@ -8,6 +8,16 @@ test "counting nodes gives the whole at each node, and the two parts at each lin
 
   expect sizes.answers == [4, 4, 4, 4]
   expect sizes.sides == [(1, 3), (1, 3), (3, 1)]
+}
+
+test "the two directions of a link can differ" {
+  climbs = line(3).fold<Int, Int>(
+    (climb, crossing) => climb + if crossing.to > crossing.from { 5 } else { 1 },
+    (a, b) => max(a, b),
+    (_, branches) => branches else 0,
+  )
+
+  expect climbs.answers == [2, 5, 10] and climbs.sides == [(0, 1), (5, 0)]
 }
 
 // This fold writes out all that it's given, so two answers are equal only if they were made from

@@ -1,6 +1,6 @@
 import random
 import reroot { Farthest, MeasureError, Tree }
-import ./shapes { Shape, SmallCount, paths_from, shuffled_tree }
+import ./shapes { Shape, SmallCount, line, paths_from, shuffled_tree }
 
 // 0 - 1 - 2, with 3 also linked to 1.
 fn fork() -> Tree { Tree(4, [(0, 1), (1, 2), (3, 1)]) }
@@ -20,11 +20,21 @@ test "a lone node has no distance to go and no traffic" {
   expect tree.farthest_nodes() == [Farthest { node: 0, distance: 0 }]
 }
 
+test "if every length is 0, node 0 is the farthest from every node" {
+  expect line(3).farthest_nodes([0, 0]) == List.filled(3, Farthest { node: 0, distance: 0 })
+}
+
 test "a negative length or weight is refused" {
   expect fork().total_distances([1, -1, -2]) fails :negative_length(1)
   expect fork().total_distances(weights: [1, 1, 1, -1]) fails :negative_weight(3)
   expect fork().farthest_nodes([-1, 1, 1]) fails :negative_length(0)
   expect fork().traffic([1, 1, -1, 1]) fails :negative_weight(2)
+}
+
+test "a negative length is reported first, then a negative weight, and then a total" {
+  most = Int.max_value()
+  expect line(3).total_distances([1, -1], [-1, 1, 1]) fails :negative_length(1)
+  expect line(3).total_distances([most, most], [1, 1, -1]) fails :negative_weight(2)
 }
 
 test "each refusal says what's wrong" {

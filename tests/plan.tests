@@ -29,6 +29,11 @@ test "a plan for a limit uses open hubs, and builds only at allowed sites" {
   expect valley().plan_for_limit(15, valley_km, without_last, [0], [2, 3]) == plan([], 15)
 }
 
+test "a limit of 0 is met by any hub that's 0 away" {
+  expect line(4).plan_for_limit(0, [0, 0, 0], sites: [2]) == plan([2], 0)
+  expect line(4).plan_for_limit(0, [0, 0, 0], open: [3], sites: [2]) == plan([], 0)
+}
+
 test "a plan for a limit fails for the first reason that applies" {
   expect valley().plan_for_limit(-1, valley_km, valley_people) fails :negative_limit
   expect valley().plan_for_limit(-1, [4, 6, 3, -1, 12], valley_people) fails :negative_length(3)
@@ -54,6 +59,11 @@ test "the valley is planned for a budget" {
   expect valley().plan_for_budget(100, valley_km, valley_people, [0], [1, 2, 3, 4]) == plan([2], 12)
   expect valley().plan_for_budget(0, valley_km, nobody) == plan([], 0)
   expect line(6).plan_for_budget(2) == plan([1, 4], 1)
+}
+
+test "a lone node that counts needs a budget of 1" {
+  expect line(1).plan_for_budget(1, weights: [7]) == plan([0], 0)
+  expect line(1).plan_for_budget(0, weights: [7]) fails :no_hub
 }
 
 test "a plan for a budget fails for the first reason that applies" {

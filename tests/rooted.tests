@@ -46,6 +46,11 @@ test "the lowest score wins, and a tie goes to the first node" {
   expect Tree(1, []).rooted_at_lowest([7]).order == [0]
 }
 
+test "scores can be text" {
+  rooted = line(3).rooted_at_lowest<Text>(["pear", "apple", "apple"])
+  expect rooted.root == 1 and rooted.order == [1, 0, 2]
+}
+
 test "rounding can settle a tie between float scores" {
   km = [0.3, 0.2, 0.1]
 

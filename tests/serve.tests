@@ -16,6 +16,16 @@ test "the valley is served from two hubs" {
   expect valley().serve([4, 0, 4], valley_km, [900, 300, 200, 400, 100, 0]).worst_served == 3
 }
 
+test "a lone node serves itself" {
+  expect line(1).serve([0], weights: [7]) == Service {
+    routes: [Route { hub: 0, journey: 0, first_link: none }],
+    areas: [Area { hub: 0, weight: 7 }],
+    link_weights: [],
+    total_journey: 0,
+    worst_served: 0,
+  }
+}
+
 test "a tie goes to the lowest hub" {
   service = line(5).serve([4, 0])
   expect service.routes.map(route => route.hub) == [0, 0, 0, 4, 4]

@@ -19,6 +19,10 @@ test "a loop is refused even when the number of links is right for a tree" {
   expect Tree(5, [(0, 1), (2, 3), (3, 4), (4, 2)]) fails :has_loop(3)
 }
 
+test "a link to a node that doesn't exist is reported before an earlier loop" {
+  expect Tree(4, [(0, 0), (1, 9)]) fails :no_such_node(1)
+}
+
 test "an absurd number of nodes is refused without making room for them" {
   most = Int.max_value()
   expect Tree(most, [(0, 1), (most - 1, 1)]) fails :disconnected(2)

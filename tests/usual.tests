@@ -61,6 +61,17 @@ test "a hub can keep itself, though a lower one is 0 away" {
   expect weights_of(line(2).serve([0, 1], [0], [10, 500])) == [510, 0]
 }
 
+test "a usual hub settles a tie between the longest journeys that fit" {
+  most = Int.max_value()
+  service = line(3).serve([0, 2], [most, most], usual_hubs: [none, 2, none])
+  expect hubs_of(service) == [0, 2, 2] and service.link_weights == [0, 1]
+  expect service.total_journey == most and service.worst_served == 1
+
+  without = line(3).serve([0, 2], [most, most])
+  expect hubs_of(without) == [0, 0, 2] and without.link_weights == [1, 0]
+  expect without.total_journey == most and without.worst_served == 1
+}
+
 test "usual hubs don't stand in for hubs" {
   expect line(5).serve([], usual_hubs: [0, 0, 0, 0, 0]) fails :no_hub
 }
