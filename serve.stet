@@ -61,7 +61,7 @@ pub fn Tree.serve(
   require are_usual_hubs(usual_hubs, @node_count)
   claim if succeeds { are_shortest(self, hubs, lengths, result.routes) }
   claim if succeeds and has_no_usual(self, usual_hubs) {
-    are_routes(self, hubs, lengths, result.routes)
+    ties_go_to_lowest(self, hubs, lengths, result.routes)
   }
 
   claim if succeeds {
@@ -122,6 +122,10 @@ pub fn Tree.serve(
   routes = all_in_range(nearest)
   proof routes_are_right(self, hubs, is_hub, lengths, nearest, routes)
   proof first_choices_are_kept(self, hubs, lengths, usual_hubs, routes)
+  proof if has_no_usual(self, usual_hubs) {
+    lowest_win_ties(self, hubs, lengths, usual_hubs, routes)
+  }
+
   proof follows_tie_rule(tie_rule, is_hub, nearest, routes)
   proof totals_journeys(self, hubs, lengths, weights, routes)
   proof routes_stay_in_areas(self, is_hub, lengths, usual_hubs, nearest, routes)
@@ -190,8 +194,7 @@ fn Tree.nearest(self, is_hub: [Bool], lengths: [Int]?, usual_hubs: [Int?]? = non
   claim are_sound(self, is_hub, lengths, usual_hubs, result)
   claim are_settled(self, lengths, usual_hubs, result)
   claim come_from_picks(self, is_hub, lengths, usual_hubs, result)
-  claim are_near_enough(self, is_hub, lengths, result)
-  claim if has_no_usual(self, usual_hubs) { are_nearest(self, is_hub, lengths, result) }
+  claim are_shortest_or_too_long(self, is_hub, lengths, result)
 
   var routes = List<Route?>.filled_by(@node_count, node => own_route(is_hub, node))
   prove every node in 0..@node_count { @distance(lengths, node, node) == 0 }

@@ -265,12 +265,6 @@ pub spec fn Tree.distance(self, lengths: [Int]?, a: Int, b: Int) -> Int {
   distance_between(@links, lengths, a, b)
 }
 
-// Whether a route leads to this hub or a nearer one, or to a lower one that's as near.
-pub spec fn is_as_good(tree: Tree, lengths: [Int]?, node: Int, route: Route, hub: Int) -> Bool {
-  distance = tree.distance(lengths, node, hub)
-  route.journey < distance or (route.journey == distance and route.hub <= hub)
-}
-
 // Whether a route has the length and the first link of the path from a node to the route's hub.
 pub spec fn follows_path(tree: Tree, lengths: [Int]?, node: Int, route: Route) -> Bool {
   route.journey == tree.distance(lengths, node, route.hub)
@@ -281,21 +275,21 @@ pub spec fn follows_path(tree: Tree, lengths: [Int]?, node: Int, route: Route) -
     }
 }
 
-// Whether each node's route leads to the first of its nearest hubs.
-pub spec fn are_routes(tree: Tree, hubs: [Int], lengths: [Int]?, routes: [Route]) -> Bool {
-  routes.size == tree.node_count and every node, route in routes {
-    hubs.has(route.hub)
-      and follows_path(tree, lengths, node, route)
-      and every hub in hubs { is_as_good(tree, lengths, node, route, hub) }
-  }
-}
-
 // Whether each node's route leads to one of its nearest hubs.
 pub spec fn are_shortest(tree: Tree, hubs: [Int], lengths: [Int]?, routes: [Route]) -> Bool {
   routes.size == tree.node_count and every node, route in routes {
     hubs.has(route.hub)
       and follows_path(tree, lengths, node, route)
       and route.journey == journey_to(tree, hubs, lengths, node)
+  }
+}
+
+// Whether no hub that's just as near to a node has a lower number than the one that it goes to.
+pub spec fn ties_go_to_lowest(tree: Tree, hubs: [Int], lengths: [Int]?, routes: [Route]) -> Bool {
+  every node, route in routes {
+    every hub in hubs {
+      if tree.distance(lengths, node, hub) == route.journey { route.hub <= hub }
+    }
   }
 }
 

@@ -2,47 +2,30 @@
 
 part of reroot
 
-spec fn is_no_better(tree: Tree, lengths: [Int]?, node: Int, found: Route?, hub: Int) -> Bool {
-  if found is some(route) {
-    is_as_good(tree, lengths, node, route, hub)
-  } else {
-    not fits(tree.distance(lengths, node, hub))
-  }
+// Whether a recorded distance is no more than a true one. None stands for any that doesn't fit.
+spec fn is_at_most(recorded: Int?, distance: Int) -> Bool {
+  if recorded is some(known) { known <= distance } else { not fits(distance) }
 }
 
-spec fn is_nearest(tree: Tree, is_hub: [Bool], lengths: [Int]?, node: Int, found: Route?) -> Bool {
-  (if found is some(route) {
-    is_hub.get(route.hub) == true and follows_path(tree, lengths, node, route)
-  } else {
-    true
-  })
-    and every hub, is_one in is_hub {
-      if is_one { is_no_better(tree, lengths, node, found, hub) }
-    }
-}
-
-spec fn are_nearest(tree: Tree, is_hub: [Bool], lengths: [Int]?, routes: [Route?]) -> Bool {
-  routes.size == tree.node_count
-    and every node, found in routes { is_nearest(tree, is_hub, lengths, node, found) }
-}
-
-// Whether no hub is nearer than the one that was found, however ties were broken.
-spec fn is_near_enough(tree: Tree, lengths: [Int]?, node: Int, found: Route?, hub: Int) -> Bool {
-  distance = tree.distance(lengths, node, hub)
-  if found is some(route) { route.journey <= distance } else { not fits(distance) }
-}
-
-spec fn are_near_enough(tree: Tree, is_hub: [Bool], lengths: [Int]?, routes: [Route?]) -> Bool {
+// The same as `are_shortest`, but a node may have no route if no hub's distance fits in an Int.
+spec fn are_shortest_or_too_long(
+  tree: Tree,
+  is_hub: [Bool],
+  lengths: [Int]?,
+  routes: [Route?],
+) -> Bool {
   routes.size == tree.node_count and every node, found in routes {
     (found is not some(route)
         or (is_hub.get(route.hub) == true and follows_path(tree, lengths, node, route)))
       and every hub, is_one in is_hub {
-        if is_one { is_near_enough(tree, lengths, node, found, hub) }
+        if is_one {
+          is_at_most(found?.journey, tree.distance(lengths, node, hub))
+        }
       }
   }
 }
 
-// The next node toward a hub has a route that's as good, and has either offered it or been offered
+// The next node toward a hub has a route that's as short, and has either offered it or been offered
 // this node's.
 proof fn hears_of_hub(
   tree: Tree,
@@ -57,8 +40,7 @@ proof fn hears_of_hub(
   require are_settled(tree, lengths, usual_hubs, routes)
   require 0 <= node < tree.node_count, is_hub.get(hub) == true
   decreases tree.distance(none, node, hub)
-  claim is_near_enough(tree, lengths, node, routes[node], hub)
-  claim if has_no_usual(tree, usual_hubs) { is_no_better(tree, lengths, node, routes[node], hub) }
+  claim is_at_most(routes[node]?.journey, tree.distance(lengths, node, hub))
 
   if node != hub {
     steps_toward(tree, lengths, node, hub)
@@ -82,14 +64,12 @@ proof fn nearest_are_right(
 ) {
   require are_sound(tree, is_hub, lengths, usual_hubs, routes), has_no_negative(lengths)
   require are_settled(tree, lengths, usual_hubs, routes)
-  claim are_near_enough(tree, is_hub, lengths, routes)
-  claim if has_no_usual(tree, usual_hubs) { are_nearest(tree, is_hub, lengths, routes) }
+  claim are_shortest_or_too_long(tree, is_hub, lengths, routes)
 
   prove every node, found in routes {
     every hub, is_one in is_hub {
       if is_one {
-        is_near_enough(tree, lengths, node, found, hub)
-          and (not has_no_usual(tree, usual_hubs) or is_no_better(tree, lengths, node, found, hub))
+        is_at_most(found?.journey, tree.distance(lengths, node, hub))
       }
     }
   } by {
@@ -116,9 +96,8 @@ proof fn routes_are_right(
   routes: [Route],
 ) {
   require are_marks_of(tree, hubs, is_hub), are_all_found(found, routes)
-  require are_near_enough(tree, is_hub, lengths, found)
+  require are_shortest_or_too_long(tree, is_hub, lengths, found)
   claim are_shortest(tree, hubs, lengths, routes)
-  claim if are_nearest(tree, is_hub, lengths, found) { are_routes(tree, hubs, lengths, routes) }
 }
 
 // A node has the hub of the next one on its route, and so on to the end.
@@ -181,7 +160,7 @@ proof fn finds_journeys(
   routes: [Route?],
 ) {
   require are_marks_of(tree, hubs, is_hub),
-    are_near_enough(tree, is_hub, lengths, routes),
+    are_shortest_or_too_long(tree, is_hub, lengths, routes),
     hubs.size > 0
   claim every node in 0..tree.node_count {
     (routes[node] is not none) == fits(journey_to(tree, hubs, lengths, node))

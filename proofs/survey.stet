@@ -12,11 +12,6 @@ spec fn is_in_need(places: [Place], limit: Int, node: Int) -> Bool {
     and not (place.to_open is some(distance) and distance <= limit)
 }
 
-// Whether a recorded distance is no more than a true one. None stands for any that doesn't fit.
-spec fn is_at_most(recorded: Int?, distance: Int) -> Bool {
-  if recorded is some(known) { known <= distance } else { not fits(distance) }
-}
-
 spec fn has_nearest_site(tree: Tree, lengths: [Int]?, places: [Place], node: Int) -> Bool {
   places.get(node) is some(place)
     and (if place.to_site is some(distance) {
@@ -68,7 +63,7 @@ proof fn surveys_sites(
   routes: [Route?],
   places: [Place],
 ) {
-  require has_no_negative(lengths), are_nearest(tree, is_site, lengths, routes)
+  require has_no_negative(lengths), are_shortest_or_too_long(tree, is_site, lengths, routes)
   require is_site.size == tree.node_count, places.size == tree.node_count
   require every node, place in places {
     place.is_site == is_site[node]

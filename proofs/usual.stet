@@ -52,6 +52,73 @@ proof fn first_choices_are_kept(
   }
 }
 
+// With no usual hubs, the lowest of a node's nearest hubs is the first choice of every node on the
+// way there, since a hub that one of them preferred would be as near to this node.
+proof fn gets_lowest(
+  tree: Tree,
+  hubs: [Int],
+  lengths: [Int]?,
+  usual_hubs: [Int?]?,
+  routes: [Route],
+  node: Int,
+  hub: Int,
+) {
+  require has_no_negative(lengths), has_no_usual(tree, usual_hubs), 0 <= node < tree.node_count
+  require every other in hubs { 0 <= other < tree.node_count }
+  require are_shortest(tree, hubs, lengths, routes)
+  require keep_first_choices(tree, hubs, lengths, usual_hubs, routes)
+  require hubs.has(hub), tree.distance(lengths, node, hub) == routes[node].journey
+  decreases hub
+  claim routes[node].hub <= hub
+
+  spec journey = routes[node].journey
+  if hubs.find_where(other => other < hub and tree.distance(lengths, node, other) == journey)
+      is some(at) {
+    gets_lowest(tree, hubs, lengths, usual_hubs, routes, node, hubs[at])
+  } else {
+    prove every stop in 0..tree.node_count {
+      if is_on_the_way(tree, node, stop, hub) {
+        is_first_choice(tree, hubs, lengths, usual_hubs, stop, hub)
+      }
+    } by {
+      no_shortcut(tree, lengths, node, stop, hub)
+      prove every other in hubs {
+        is_no_worse(
+          none,
+          tree.distance(lengths, stop, hub),
+          hub,
+          tree.distance(lengths, stop, other),
+          other,
+        )
+      } by {
+        no_shortcut(tree, lengths, node, stop, other)
+      }
+    }
+  }
+}
+
+proof fn lowest_win_ties(
+  tree: Tree,
+  hubs: [Int],
+  lengths: [Int]?,
+  usual_hubs: [Int?]?,
+  routes: [Route],
+) {
+  require has_no_negative(lengths), has_no_usual(tree, usual_hubs)
+  require every hub in hubs { 0 <= hub < tree.node_count }
+  require are_shortest(tree, hubs, lengths, routes)
+  require keep_first_choices(tree, hubs, lengths, usual_hubs, routes)
+  claim ties_go_to_lowest(tree, hubs, lengths, routes) by {
+    prove every node, route in routes {
+      every hub in hubs {
+        if tree.distance(lengths, node, hub) == route.journey { route.hub <= hub }
+      }
+    } by {
+      gets_lowest(tree, hubs, lengths, usual_hubs, routes, node, hub)
+    }
+  }
+}
+
 // A stop on a node's route has the same hub.
 proof fn shares_hub_with_stop(tree: Tree, routes: [Route], node: Int, stop: Int) {
   require routes.size == tree.node_count, stay_in_areas(tree, routes)
