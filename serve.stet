@@ -156,21 +156,6 @@ fn marked(nodes: [Int], node_count: Size) -> List<Bool> {
   is_marked
 }
 
-fn check_total(weights: [Int]?, node_count: Size) {
-  proved require has_size(weights, node_count) and has_no_negative(weights)
-  claim if fits(total_weight(weights, node_count)) {
-    succeeds
-  } else {
-    fails MeasureError.too_large
-  }
-
-  var total = 0
-  for node in 0..node_count {
-    proof grows_with_size(node + 1, node_count, other => amount_at(weights, other))
-    total = add(total, amount(weights, node))
-  }
-}
-
 fn all_in_range(routes: [Route?]) -> List<Route> {
   claim if every route in routes { route is not none } {
     succeeds
