@@ -47,8 +47,9 @@ fn marked(nodes: [Int], node_count: Size) -> List<Bool> {
 // Each node's route to its nearest hub, or none if no hub's distance fits in an Int. A route that
 // grows too long is dropped, and isn't a failure, since a nearer hub may still turn up.
 //
-// This isn't a fold, where each node would choose by itself. Here a node only ever takes a route
-// that its neighbor keeps, so areas stay connected however ties are broken.
+// Its two loops are the two halves of README.md's tie rule, with the tree hung from node 0. They
+// aren't a fold, where each node would choose by itself. Here a node only ever takes a route that
+// its neighbor keeps, so areas stay connected however ties are broken.
 fn Tree.nearest(self, is_hub: [Bool], lengths: [Int]?, usual_hubs: [Int?]? = none) -> List<Route?> {
   proved require is_hub.size == @node_count and are_usual_hubs(usual_hubs, @node_count)
   proved require has_size(lengths, @links.size) and has_no_negative(lengths)
@@ -59,6 +60,8 @@ fn Tree.nearest(self, is_hub: [Bool], lengths: [Int]?, usual_hubs: [Int?]? = non
 
   var routes = List<Route?>.filled_by(@node_count, node => own_route(is_hub, node))
   prove every node in 0..@node_count { @distance(lengths, node, node) == 0 }
+
+  // Going up, each node picks the best out of itself, if it's a hub, and the picks just below it.
   for at, crossing in @inward {
     invariant are_sound(self, is_hub, lengths, usual_hubs, routes)
     invariant are_offered(self, lengths, usual_hubs, routes, at, @inward.size)
@@ -71,6 +74,8 @@ fn Tree.nearest(self, is_hub: [Bool], lengths: [Int]?, usual_hubs: [Int?]? = non
 
   spec picked = routes
   prove are_picked(self, is_hub, lengths, usual_hubs, picked)
+
+  // Going down, each node takes the better of its pick and the hub of the node just above it.
   for at, crossing in reverse @inward {
     invariant are_sound(self, is_hub, lengths, usual_hubs, routes)
     invariant are_offered(self, lengths, usual_hubs, routes, @inward.size, at)
@@ -105,11 +110,14 @@ fn offer(edit routes: [Route?], lengths: [Int]?, usual_hubs: [Int?]?, crossing: 
   routes[to] = preferred(routes[to], offered, usual)
 }
 
+// The same route, starting one link earlier, or none if its journey no longer fits in an Int.
 fn extended(route: Route?, link: Size, length: Int) -> Route? {
   Route { hub, journey, .. } = try route
   Route { hub, journey: try journey.checked_add(length), first_link: link }
 }
 
+// The tie rule's better route. The tuples put the shorter journey first, then the usual hub (since
+// false comes before true), and then the lower hub.
 fn preferred(first: Route?, second: Route?, usual: Int?) -> Route? {
   a = first else return second
   b = second else return first

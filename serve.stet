@@ -1,4 +1,5 @@
-// Serves each node from the nearest of several hubs.
+// Serves each node from the nearest of several hubs. `Tree.nearest`, in hubs.stet, finds the
+// routes, and this file adds up the weight that travels along them.
 
 part of reroot
 
@@ -17,10 +18,7 @@ pub data Area { hub: Int, weight: Int }
 // Sends each node to its nearest hub. A tie goes to the node's entry in `usual_hubs`, if that's one
 // of the nearest, and otherwise to the lowest. But a route never passes a node that has another
 // hub, so a node whose way is barred like that chooses among the hubs that it can still join.
-//
-// In full, with the tree hung from node 0: going up, each node picks the best out of itself, if
-// it's a hub, and the picks just below it. Going down, it takes the better of its pick and the hub
-// of the node just above it.
+// README.md has the tie rule in full, and `Tree.nearest` carries it out.
 //
 // A node counts if its weight is above 0. Order and repeats in `hubs` make no difference.
 pub fn Tree.serve(
@@ -33,22 +31,36 @@ pub fn Tree.serve(
   require are_nodes(hubs, @node_count)
   require has_size(lengths, @links.size), has_size(weights, @node_count)
   require are_usual_hubs(usual_hubs, @node_count)
+
+  // Each claim's comment begins with the name of its promise in README.md, under "What's proved".
+
+  // Nearest hub: each node goes to one of its nearest, with the right journey and first link.
   claim if succeeds { are_shortest(self, hubs, lengths, result.routes) }
+
+  // Connected areas: every node along a route has that route's hub.
+  claim if succeeds { stay_in_areas(self, result.routes) }
+
+  // Lowest hub: if nobody has a usual hub, a tie goes to the lowest.
   claim if succeeds and has_no_usual(self, usual_hubs) {
     ties_go_to_lowest(self, hubs, lengths, result.routes)
   }
 
+  // First choice: a node gets it if it's also the first choice of every node on the way.
   claim if succeeds {
     keep_first_choices(self, hubs, lengths, usual_hubs, result.routes)
   }
 
+  // Best hub left: each node gets the best that it can join, given where its neighbors went.
   claim if succeeds {
     join_best_areas(self, hubs, lengths, usual_hubs, result.routes)
   }
 
   spec tie_rule = TieRule { tree: self, hubs, lengths, usual_hubs }
+
+  // Tie rule: every node goes to the hub that the rule gives it.
   claim if succeeds { tie_rule.is_followed(result.routes) }
-  claim if succeeds { stay_in_areas(self, result.routes) }
+
+  // Totals: there's an area for each hub, in order, with the weight of the nodes that it serves.
   claim if succeeds {
     result.areas.map(area => area.hub) == range_list(0, @node_count).filter(node => hubs.has(node))
   }
@@ -57,19 +69,25 @@ pub fn Tree.serve(
     every area in result.areas { area.weight == served_by(weights, result.routes, area.hub) }
   }
 
+  // Totals: each link carries the weight of the nodes whose routes cross it.
   claim if succeeds {
     result.link_weights.size == @links.size and every link, weight in result.link_weights {
       weight == carried_by(self, weights, result.routes, link)
     }
   }
 
+  // Totals: the sum of the journeys and the worst-served node are right.
   claim if succeeds {
     result.total_journey == total_journey_of(weights, result.routes, @node_count)
       and is_worst_served(weights, result.routes, result.worst_served)
   }
 
   spec is_valid = has_no_negative(lengths) and has_no_negative(weights)
+
+  // Failures: it succeeds exactly when no amount is negative, there's a hub, and the numbers fit.
   claim succeeds == (is_valid and hubs.size > 0 and service_fits(self, hubs, lengths, weights))
+
+  // Failures: it reports a negative length, then a negative weight, then no hub, then too large.
   claim every link in 0..@links.size {
     if is_first_negative(lengths, link) { fails MeasureError.negative_length(link) }
   }
@@ -82,6 +100,8 @@ pub fn Tree.serve(
 
   claim if is_valid and hubs.size == 0 { fails HubError.no_hub }
   claim if is_valid and hubs.size > 0 { succeeds or fails MeasureError.too_large }
+
+  // No panics: given what it requires, it always returns or fails.
   claim never panics
   claim terminates
 
@@ -90,6 +110,7 @@ pub fn Tree.serve(
   if hubs.is_empty() { fail HubError.no_hub }
   check_total(weights, @node_count)
 
+  // Find each node's route.
   is_hub = marked(hubs, @node_count)
   nearest = @nearest(is_hub, lengths, usual_hubs)
   proof finds_journeys(self, hubs, is_hub, lengths, nearest)
@@ -103,6 +124,8 @@ pub fn Tree.serve(
   proof follows_tie_rule(tie_rule, is_hub, nearest, routes)
   proof totals_journeys(self, hubs, lengths, weights, routes)
   proof routes_stay_in_areas(self, is_hub, lengths, usual_hubs, nearest, routes)
+
+  // Add up what those routes bring to each hub and each link.
   served = @weigh_areas(routes, weights)
   proof areas_are_right(self, hubs, lengths, weights, routes, served)
   areas = list_areas(is_hub, routes, served.answers)
