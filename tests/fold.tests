@@ -33,7 +33,7 @@ fn describe_node(node: Int, branches: List<Text>?) -> Text {
 }
 
 test "a lone node is finished with no branches" {
-  folded = Tree(1, []).fold(describe_link, merge, describe_node)
+  folded = line(1).fold(describe_link, merge, describe_node)
   expect folded.answers == ["0"] and folded.sides.is_empty()
 }
 
@@ -136,11 +136,8 @@ test "whichever call fails, it's the last, and its failure is the fold's" {
 }
 
 test "a branch that's itself none still counts as a branch" {
-  folded = Tree(2, [(0, 1)]).fold<Bool, Int?>(
-    (_, _) => none,
-    (a, _) => a,
-    (_, branches) => branches is not none,
-  )
+  folded =
+    line(2).fold<Bool, Int?>((_, _) => none, (a, _) => a, (_, branches) => branches is not none)
 
   expect folded.answers == [true, true] and folded.sides == [(false, false)]
 }

@@ -1,6 +1,6 @@
 import random
 import reroot { Farthest, MeasureError, Tree }
-import ./shapes { Shape, SmallCount, line, paths_from, shuffled_tree }
+import ./shapes { Shape, SmallCount, line, most, paths_from, shuffled_tree }
 
 // 0 - 1 - 2, with 3 also linked to 1.
 fn fork() -> Tree { Tree(4, [(0, 1), (1, 2), (3, 1)]) }
@@ -15,7 +15,7 @@ test "lengths and weights that are left out are all 1" {
 }
 
 test "a lone node has no distance to go and no traffic" {
-  tree = Tree(1, [])
+  tree = line(1)
   expect tree.total_distances() == [0] and tree.traffic().is_empty()
   expect tree.farthest_nodes() == [Farthest { node: 0, distance: 0 }]
 }
@@ -32,7 +32,6 @@ test "a negative length or weight is refused" {
 }
 
 test "a negative length is reported first, then a negative weight, and then a total" {
-  most = Int.max_value()
   expect line(3).total_distances([1, -1], [-1, 1, 1]) fails :negative_length(1)
   expect line(3).total_distances([most, most], [1, 1, -1]) fails :negative_weight(2)
 }
@@ -44,8 +43,7 @@ test "each refusal says what's wrong" {
 }
 
 test "the largest Int is a valid answer, and one more is refused" {
-  most = Int.max_value()
-  path = Tree(3, [(0, 1), (1, 2)])
+  path = line(3)
   expect path.farthest_nodes([most - 1, 1])[0] == Farthest { node: 2, distance: most }
   expect path.farthest_nodes([most, 1]) fails :too_large
   expect path.total_distances([1, most / 2])[2] == most
@@ -56,13 +54,12 @@ test "the largest Int is a valid answer, and one more is refused" {
 }
 
 test "weights whose total doesn't fit are refused" {
-  pair = Tree(2, [(0, 1)])
-  expect pair.total_distances([0], [Int.max_value(), 1]) fails :too_large
-  expect pair.traffic([Int.max_value(), 1]) fails :too_large
+  pair = line(2)
+  expect pair.total_distances([0], [most, 1]) fails :too_large
+  expect pair.traffic([most, 1]) fails :too_large
 }
 
 test "a total that only overflows where two branches meet is refused" {
-  most = Int.max_value()
   vee = Tree(3, [(0, 1), (0, 2)])
   expect vee.total_distances([most, most], [0, 1, 1]) fails :too_large
   expect vee.total_distances([0, 0], [0, most, 1]) fails :too_large
@@ -106,14 +103,14 @@ table Edge | value: Int {
   two      | 2
   root     | 3_037_000_499
   half     | 4_611_686_018_427_387_903
-  most     | 9_223_372_036_854_775_807
+  largest  | most
 }
 
 // The model stops counting here, so that its own products fit.
 fn capped(number: i128) -> i128 { min(number, i128(1) << 63) }
 
 fn if_all_fit(numbers: [i128]) -> List<Int>? {
-  if numbers.all(number => number <= Int.max_value()) { numbers.map(Int) } else { none }
+  if numbers.all(number => number <= most) { numbers.map(Int) } else { none }
 }
 
 fn unless_too_large(measure: fn() -> List<Int> fails MeasureError) -> List<Int>?
@@ -141,7 +138,7 @@ test "near the limit, a fold fails exactly when a number doesn't fit" {
       }
     }
 
-    is_too_heavy = weight > Int.max_value()
+    is_too_heavy = weight > most
     expect unless_too_large(() => tree.total_distances(lengths, weights))
       == if is_too_heavy { none } else { if_all_fit(totals) }
     expect unless_too_large(() => tree.traffic(weights))

@@ -1,8 +1,7 @@
 // A caller's mistakes panic, and never get an answer.
-import reroot { MeasureError, Tree }
 import sim
 import tasks
-import ./shapes { line }
+import ./shapes { line, most }
 
 fn panics<T: Owned + Copy, E: Copy>(call: concurrent fn() -> T fails E) -> Bool fails E {
   sim.allow_panics(1)
@@ -13,7 +12,7 @@ fn panics<T: Owned + Copy, E: Copy>(call: concurrent fn() -> T fails E) -> Bool 
 fn ones(size: Int) -> List<Int> { List.filled(size, 1) }
 
 test "a list panics unless it has one item for each link, or for each node" {
-  tree = each(Tree(1, []), Tree(3, [(0, 1), (1, 2)]))
+  tree = each(line(1), line(3))
   size = each(0..=4)
   expect panics(() => tree.total_distances(ones(size))) == (size != tree.links.size)
   expect panics(() => tree.farthest_nodes(ones(size))) == (size != tree.links.size)
@@ -31,14 +30,14 @@ test "a list panics unless it has one item for each link, or for each node" {
 }
 
 test "a root panics unless it's a node" {
-  root = each(Int.min_value(), -1, 0, 2, 3, Int.max_value())
-  tree = Tree(3, [(0, 1), (1, 2)])
+  root = each(Int.min_value(), -1, 0, 2, 3, most)
+  tree = line(3)
   expect panics(() => tree.rooted_at(root)) == not (0 <= root < 3)
 }
 
 test "a hub or a site panics unless it's a node" {
-  node = each(Int.min_value(), -1, 0, 2, 3, Int.max_value())
-  tree = Tree(3, [(0, 1), (1, 2)])
+  node = each(Int.min_value(), -1, 0, 2, 3, most)
+  tree = line(3)
   expect panics(() => tree.serve([1, node])) == not (0 <= node < 3)
   expect panics(() => tree.serve([1], usual_hubs: [none, 1, node])) == not (0 <= node < 3)
   expect panics(() => tree.plan_for_limit(1, open: [1, node])) == not (0 <= node < 3)
@@ -48,7 +47,7 @@ test "a hub or a site panics unless it's a node" {
 }
 
 test "a mistake panics even if the call would have failed" {
-  tree = Tree(2, [(0, 1)])
+  tree = line(2)
   expect panics(() => tree.serve([2], [-1]))
   expect panics(() => tree.serve([], [1, 1]))
   expect panics(() => tree.serve([], usual_hubs: [none]))

@@ -1,9 +1,8 @@
 import random
 import reroot { HubError, Plan, Tree }
-import ./shapes { Scale, Shape, line, path_length, paths_from, random_amounts, random_nodes }
-import ./shapes { shuffled_tree, valley, valley_km, valley_people }
+import ./shapes { Scale, Shape, line, most, path_length, paths_from, random_amounts }
+import ./shapes { random_nodes, shuffled_tree, valley, valley_km, valley_people }
 
-const most = Int.max_value()
 const nobody: List<Int> = [0, 0, 0, 0, 0, 0]
 
 fn plan(take new_hubs: List<Int>, longest_journey: Int) -> Plan {

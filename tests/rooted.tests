@@ -38,12 +38,12 @@ test "from any root, it has the same links" (shape: Shape, count: SmallCount, se
 }
 
 test "the lowest score wins, and a tie goes to the first node" {
-  tree = Tree(4, [(0, 1), (1, 2), (2, 3)])
+  tree = line(4)
   expect tree.rooted_at_lowest([5, 4, 3, 2]) == tree.rooted_at(3)
   expect tree.rooted_at_lowest([5, 3, 3, 4]).root == 1
   expect tree.rooted_at_lowest([(1, 9), (2, 0), (1, 8), (3, 0)]).root == 2
   expect tree.rooted_at_lowest([0.5, 0.75, 0.25, 0.25]).root == 2
-  expect Tree(1, []).rooted_at_lowest([7]).order == [0]
+  expect line(1).rooted_at_lowest([7]).order == [0]
 }
 
 test "scores can be text" {
@@ -68,7 +68,7 @@ test "rounding can settle a tie between float scores" {
 }
 
 test "a NaN doesn't win over a number" {
-  tree = Tree(3, [(0, 1), (1, 2)])
+  tree = line(3)
   nan = 0.0 / 0.0
   expect tree.rooted_at_lowest([nan, 2.0, 1.0]).root == 2
   expect tree.rooted_at_lowest([nan, nan, nan]).root == 0
@@ -77,6 +77,6 @@ test "a NaN doesn't win over a number" {
 }
 
 test "a long path needs no deep stack" {
-  rooted = Tree(100_000, List.filled_by(99_999, node => (node, node + 1))).rooted_at(99_999)
+  rooted = line(100_000).rooted_at(99_999)
   expect rooted.nodes[0].depth == 99_999
 }

@@ -1,9 +1,7 @@
 import random
 import reroot { Area, HubError, Route, Service, Tree }
-import ./shapes { Scale, Shape, SmallCount, line, path_length, paths_from, random_amounts }
+import ./shapes { Scale, Shape, SmallCount, line, most, path_length, paths_from, random_amounts }
 import ./shapes { random_nodes, shuffled_tree, valley, valley_km, valley_people }
-
-const most = Int.max_value()
 
 test "the valley is served from two hubs" {
   service = valley().serve([4, 0, 4], valley_km, valley_people)

@@ -1,4 +1,4 @@
-// Trees for the other tests to use.
+// Trees and amounts for the other tests to use.
 import random
 import reroot { Tree }
 
@@ -54,11 +54,12 @@ pub fn valley() -> Tree { Tree(6, [(0, 1), (1, 2), (3, 1), (2, 4), (2, 5)]) }
 pub const valley_km: List<Int> = [4, 6, 3, 5, 12]
 pub const valley_people: List<Int> = [900, 300, 200, 400, 100, 50]
 
+pub const most = Int.max_value()
+
 // Small amounts make for many ties and zeros, and huge ones for totals on both sides of the limit.
 pub type Scale = tiny | varied | huge
 
 pub fn random_amounts(edit rng: random.Rng, size: Int, scale: Scale) -> List<Int> {
-  most = Int.max_value()
   edges = [0, 0, 1, 1, 2, most / 3, most / 2, most / 2 + 1, most - 1, most]
   List.filled_by(size, _ => match scale {
     :tiny => rng.below(3)

@@ -1,4 +1,5 @@
 import reroot { NotATree, Tree }
+import ./shapes { most }
 
 test "a tree keeps its links as they were given" {
   tree = Tree(4, [(2, 1), (0, 1), (1, 3)])
@@ -24,7 +25,6 @@ test "a link to a node that doesn't exist is reported before an earlier loop" {
 }
 
 test "an absurd number of nodes is refused without making room for them" {
-  most = Int.max_value()
   expect Tree(most, [(0, 1), (most - 1, 1)]) fails :disconnected(2)
 }
 

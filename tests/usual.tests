@@ -1,6 +1,6 @@
 // Serving, when nodes have usual hubs.
 import reroot { Area, Route, Service, Tree }
-import ./shapes { line, valley, valley_people }
+import ./shapes { line, most, valley, valley_people }
 
 fn hubs_of(service: Service) -> List<Int> { service.routes.map(route => route.hub) }
 fn weights_of(service: Service) -> List<Int> { service.areas.map(area => area.weight) }
@@ -62,7 +62,6 @@ test "a hub can keep itself, though a lower one is 0 away" {
 }
 
 test "a usual hub settles a tie between the longest journeys that fit" {
-  most = Int.max_value()
   service = line(3).serve([0, 2], [most, most], usual_hubs: [none, 2, none])
   expect hubs_of(service) == [0, 2, 2] and service.link_weights == [0, 1]
   expect service.total_journey == most and service.worst_served == 1
