@@ -1,11 +1,12 @@
 import random
 import reroot { Area, HubError, Route, Service, Tree }
+import ./services { first_choices, hubs_of, plain_service, service_if_it_fits }
 import ./shapes { Scale, Shape, SmallCount, line, most, path_length, paths_from, random_amounts }
 import ./shapes { random_nodes, shuffled_tree, valley, valley_km, valley_people }
 
 test "the valley is served from two hubs" {
   service = valley().serve([4, 0, 4], valley_km, valley_people)
-  expect service.routes.map(route => route.hub) == [0, 0, 4, 0, 4, 4]
+  expect hubs_of(service) == [0, 0, 4, 0, 4, 4]
   expect service.routes.map(route => route.journey) == [0, 4, 5, 7, 0, 17]
   expect service.routes.map(route => route.first_link) == [none, 0, 3, 2, none, 4]
   expect service.areas == [Area { hub: 0, weight: 1600 }, Area { hub: 4, weight: 350 }]
@@ -26,7 +27,7 @@ test "a lone node serves itself" {
 
 test "a tie goes to the lowest hub" {
   service = line(5).serve([4, 0])
-  expect service.routes.map(route => route.hub) == [0, 0, 0, 4, 4]
+  expect hubs_of(service) == [0, 0, 0, 4, 4]
   expect service.areas == [Area { hub: 0, weight: 3 }, Area { hub: 4, weight: 2 }]
   expect service.link_weights == [2, 1, 0, 1]
   expect service.total_journey == 4 and service.worst_served == 2
@@ -56,7 +57,7 @@ test "serving fails for the first reason that applies" {
 
 test "only a number in the answer, or the total weight, can be too large" {
   service = line(4).serve([0, 1, 3], [most, most, 1])
-  expect service.routes.map(route => route.hub) == [0, 1, 3, 3]
+  expect hubs_of(service) == [0, 1, 3, 3]
   expect service.routes.map(route => route.journey) == [0, 0, 1, 0] and service.total_journey == 1
   expect line(4).serve([0], [most, most, 1]) fails :too_large
 
@@ -68,65 +69,11 @@ test "only a number in the answer, or the total weight, can be too large" {
   expect line(2).serve([0], [1], [most - 1, 1]).areas == [Area { hub: 0, weight: most }]
 }
 
-// Each node's first choice, found by walking to every hub.
-fn first_choices(tree: Tree, hubs: [Int], lengths: [Int], usual_hubs: [Int?]) -> List<Int> {
-  List.filled_by(tree.node_count, node => {
-    paths = paths_from(tree, node)
-    journey = hubs.map(hub => path_length(paths[hub], lengths)).min()
-    nearest = hubs.filter(hub => path_length(paths[hub], lengths) == journey)
-    if usual_hubs[node] is some(usual) and nearest.has(usual) { return usual }
-    nearest.min() else panic("there's a hub")
-  })
-}
-
 // Whether every node on the way from this one to its chosen hub has chosen the same.
 fn has_clear_way(tree: Tree, chosen: [Int], node: Int) -> Bool {
   paths_from(tree, node)[chosen[node]]
     .map(link => tree.links[link])
     .all(((a, b)) => chosen[a] == chosen[node] and chosen[b] == chosen[node])
-}
-
-// Walks from each node to its chosen hub. It returns none if a number is too large.
-fn plain_service(
-  tree: Tree,
-  hubs: [Int],
-  lengths: [Int],
-  weights: [Int],
-  chosen: [Int],
-) -> Service? {
-  var total_weight = i128(0)
-  for weight in weights { total_weight += weight }
-  if total_weight > most { return none }
-
-  var routes = List<Route>(), link_weights = List.filled(tree.links.size, 0), total = i128(0)
-  for node, weight in weights {
-    paths = paths_from(tree, node)
-    hub = chosen[node]
-    journey = try Int.of(path_length(paths[hub], lengths))
-    routes.push(Route { hub, journey, first_link: paths[hub].first().map(Size) })
-    for link in paths[hub] { link_weights[link] += weight }
-    total += i128(journey) * weight
-  }
-
-  nodes = List.filled_by(tree.node_count, node => node)
-  areas = nodes.filter(node => hubs.has(node)).map(hub => Area {
-    hub,
-    weight: nodes.filter(node => routes[node].hub == hub).sum(node => weights[node]),
-  })
-
-  counting = nodes.filter(node => weights[node] > 0)
-  worst_served = counting.min_by(node => (-routes[node].journey, node))
-  Service { routes, areas, link_weights, total_journey: try Int.of(total), worst_served }
-}
-
-fn service_if_it_fits(
-  tree: Tree,
-  hubs: [Int],
-  lengths: [Int],
-  weights: [Int],
-  usual_hubs: [Int?]? = none,
-) -> Service? {
-  tree.serve(hubs, lengths, weights, usual_hubs) catch :too_large { return none }
 }
 
 test "serving agrees with walking to every hub" (shape: Shape, count: SmallCount, seed: u64) {
@@ -201,7 +148,7 @@ fn expect_usual_rules(tree: Tree, hubs: [Int], lengths: [Int], weights: [Int], u
   expect service.total_journey == without?.total_journey
   expect service.worst_served == without?.worst_served
 
-  chosen = service.routes.map(route => route.hub)
+  chosen = hubs_of(service)
   expect chosen == hubs_by_tie_rule(tree, hubs, lengths, usual_hubs)
   expect service == plain_service(tree, hubs, lengths, weights, chosen)
 

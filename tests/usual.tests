@@ -1,9 +1,7 @@
 // Serving, when nodes have usual hubs.
-import reroot { Area, Route, Service, Tree }
+import reroot { Area, Route, Tree }
+import ./services { hubs_of, weights_of }
 import ./shapes { line, most, valley, valley_people }
-
-fn hubs_of(service: Service) -> List<Int> { service.routes.map(route => route.hub) }
-fn weights_of(service: Service) -> List<Int> { service.areas.map(area => area.weight) }
 
 // Node 0, with three others around it.
 fn star() -> Tree { Tree(4, [(0, 1), (0, 2), (0, 3)]) }
