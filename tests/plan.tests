@@ -90,7 +90,7 @@ test "a plan can succeed where serving fails, for a node that doesn't count" {
   expect line(3).serve([1], km, people).total_journey == 5
 }
 
-test "only its longest journey can be too large for a plan for a budget" {
+test "a plan for a budget is only too large if its longest journey is" {
   expect line(3).plan_for_budget(1, [most, most], [most, most, most]) == plan([1], most)
   expect line(3).plan_for_budget(0, [most, most], [1, 1, 0], [0]) == plan([], most)
   expect line(3).plan_for_budget(0, [most, 1], open: [0]) fails :too_large
@@ -201,7 +201,11 @@ fn Problem.with_lists_jumbled(self) -> Problem {
   Problem { ..self, open: @open.reversed() + @open, sites: @allowed().reversed() + @allowed() }
 }
 
-test "order and repeats make no difference" (shape: Shape, count: TinyCount, seed: u64) {
+test "order and repeats in open hubs and sites make no difference to a plan" (
+  shape: Shape,
+  count: TinyCount,
+  seed: u64,
+) {
   problem = random_problem(shape, count, :tiny, seed)
   jumbled = problem.with_lists_jumbled()
   limit = Int.of(problem.score(problem.allowed()).longest) else return

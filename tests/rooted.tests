@@ -16,7 +16,11 @@ fn outline(rooted: Rooted, node: Int) -> List<Int> {
   [node] + rooted.nodes[node].children.flat_map(child => outline(rooted, child))
 }
 
-test "from any root, it has the same links" (shape: Shape, count: SmallCount, seed: u64) {
+test "a tree rebuilt around any root has the same links" (
+  shape: Shape,
+  count: SmallCount,
+  seed: u64,
+) {
   tree = shuffled_tree(shape, count, seed)
   all_nodes = List.filled_by(count, node => node)
   for root in all_nodes {

@@ -75,20 +75,18 @@ test "usual hubs don't stand in for hubs" {
   expect line(5).serve([], usual_hubs: [0, 0, 0, 0, 0]) fails :no_hub
 }
 
-// In the next five tests, giving each node its first choice would split an area.
-
 test "a node loses its usual hub if the way there is through another area" {
   service = star().serve([1, 2], usual_hubs: [none, none, none, 2])
   expect hubs_of(service) == [1, 1, 2, 1]
   expect weights_of(service) == [3, 1] and service.link_weights == [2, 0, 1]
 }
 
-test "it gives way whatever it weighs, even to an empty junction with no usual hub" {
+test "a heavy node loses its usual hub even to an empty junction that has none" {
   service = star().serve([1, 2], weights: [0, 1, 1, 100_000], usual_hubs: [none, none, none, 2])
   expect hubs_of(service) == [1, 1, 2, 1]
 }
 
-test "a node follows one on its way that keeps its usual hub" {
+test "a node follows a junction to the junction's usual hub, so that no area is split" {
   service = star().serve([1, 2], usual_hubs: [2, none, none, each(none, some(1))])
   expect hubs_of(service) == [2, 1, 2, 2]
   expect weights_of(service) == [1, 3] and service.link_weights == [0, 2, 1]
@@ -102,7 +100,7 @@ test "a node whose way is barred takes the lowest hub that it can join" {
   expect hubs_of(tree.serve([1, 2, 3], km, usual_hubs: [1, none, none, none, 3])) == [2, 1, 2, 3, 3]
 }
 
-test "two hubs that are 0 apart don't swap, and the one nearer node 0 gets its way" {
+test "if two hubs that are 0 apart each want the other, both go to the upper one's pick" {
   service = line(2).serve([0, 1], [0], [10, 500], [1, 0])
   expect service.routes
     == [Route { hub: 1, journey: 0, first_link: 0 }, Route { hub: 1, journey: 0 }]
@@ -112,9 +110,8 @@ test "two hubs that are 0 apart don't swap, and the one nearer node 0 gets its w
   expect hubs_of(bent.serve([1, 2], [1, 0], usual_hubs: [none, 2, 1])) == [1, 1, 1]
 }
 
-// In the next two tests, the other rules would also let node 0 have its usual hub.
-
-test "of three hubs that are 0 away, a junction passes up only its own pick" {
+// Node 0 misses its usual hub, though it could have had it without splitting an area.
+test "a junction passes up only its own pick, when three hubs are 0 away" {
   tree = Tree(4, [(0, 1), (1, 2), (1, 3)])
   km = [0, 0, 0]
   service = tree.serve([0, 2, 3], km, usual_hubs: [3, none, 3, 3])
@@ -125,7 +122,8 @@ test "of three hubs that are 0 away, a junction passes up only its own pick" {
   expect hubs_of(tree.serve([0, 2, 3], km, usual_hubs: [3, 3, 3, 3])) == [3, 3, 3, 3]
 }
 
-test "it does the same if the hubs are well apart" {
+// Node 0 could have reached hub 5 through node 1, but node 1 picks hub 4, which is lower.
+test "a junction passes up only its own pick, when the hubs are well apart" {
   tree = Tree(6, [(0, 1), (1, 2), (0, 3), (2, 4), (1, 5)])
   service = tree.serve([3, 4, 5], [0, 0, 5, 5, 5], usual_hubs: [5, none, 5, none, none, none])
   expect hubs_of(service) == [3, 3, 3, 3, 4, 5]
@@ -255,7 +253,7 @@ test "every node follows the tie rule, with three or more hubs and many lengths 
 }
 
 // Links of length 0 let a route run either way, so this tries every mix of them on four nodes.
-test "that holds for every choice of hubs and usual hubs on a small tree" {
+test "every node follows the tie rule, for every choice of hubs and usual hubs on four nodes" {
   tree = each(
     line(4),
     Tree(4, [(2, 0), (0, 3), (1, 3)]),
