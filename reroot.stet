@@ -7,7 +7,8 @@ import graph
 part fold, rooted, amounts, measures, hubs, serve, plan, terms, laws
 part proofs/peel, proofs/parts, proofs/paths, proofs/cuts, proofs/outline
 part proofs/calls, proofs/counting, proofs/progress, proofs/combining, proofs/separate, proofs/sums
-part proofs/distances, proofs/detours, proofs/offers, proofs/nearest, proofs/usual, proofs/ties
+part proofs/weights, proofs/distances
+part proofs/detours, proofs/offers, proofs/nearest, proofs/usual, proofs/ties
 part proofs/areas, proofs/survey, proofs/covering, proofs/fewest, proofs/search
 
 // An unrooted tree. Its nodes are numbered from 0, and a link's number is its index in `links`.

@@ -468,16 +468,14 @@ pub spec fn stay_in_areas(tree: Tree, routes: [Route]) -> Bool {
   }
 }
 
-pub spec fn weight_where(weights: [Int]?, node_count: Int, is_wanted: fn(Int) -> Bool) -> Int {
-  range_list(0, node_count).sum(node => if is_wanted(node) { amount_at(weights, node) } else { 0 })
-}
-
 pub spec fn served_by(weights: [Int]?, routes: [Route], hub: Int) -> Int {
-  weight_where(weights, routes.size, node => hub_of(routes, node) == hub)
+  range_list(0, routes.size)
+    .sum(node => if hub_of(routes, node) == hub { amount_at(weights, node) } else { 0 })
 }
 
 pub spec fn carried_by(tree: Tree, weights: [Int]?, routes: [Route], link: Int) -> Int {
-  weight_where(weights, routes.size, node => is_on_route(tree, routes, link, node))
+  range_list(0, routes.size)
+    .sum(node => if is_on_route(tree, routes, link, node) { amount_at(weights, node) } else { 0 })
 }
 
 // The total weighted journey of the first `size` nodes.

@@ -2,13 +2,15 @@
 
 part of reroot
 
-// The weight of those of some nodes that have this hub, out of the first `size`.
-spec fn share_of(weights: [Int]?, routes: [Route], hub: Int?, nodes: Marks, size: Int) -> Int {
-  weight_where(weights, size, node => nodes.has(node) and hub_of(routes, node) == hub)
+// What a node brings to a hub, which is its weight if it goes there.
+spec fn sent_to(weights: [Int]?, routes: [Route], hub: Int?, node: Int) -> Int {
+  if hub_of(routes, node) == hub { amount_at(weights, node) } else { 0 }
 }
 
+// Whether this is the weight that some nodes bring to one node's hub.
 spec fn is_share(weights: [Int]?, routes: [Route], node: Int, nodes: Marks, weight: Int) -> Bool {
-  weight == share_of(weights, routes, hub_of(routes, node), nodes, routes.size)
+  weight
+    == sum_over(nodes, routes.size, other => sent_to(weights, routes, hub_of(routes, node), other))
 }
 
 spec fn weighs_areas(tree: Tree, weights: [Int]?, routes: [Route], served: Folded<Int>) -> Bool {
@@ -28,41 +30,13 @@ proof fn ends_at_border(
   require hub_of(routes, crossing.from) != hub_of(routes, crossing.to)
 
   spec behind = side_of(tree, crossing.link, crossing.from)
-  claim share_of(weights, routes, hub_of(routes, crossing.to), behind, size) == 0
+  claim sum_over(behind, size, node => sent_to(weights, routes, hub_of(routes, crossing.to), node))
+    == 0
 
   if size > 0 {
     ends_at_border(tree, weights, routes, crossing, size - 1)
     separates_own_ends(tree, crossing.link, crossing.link)
   }
-}
-
-proof fn combines_shares(weights: [Int]?, routes: [Route], call: CombineCall<Int>, size: Int) {
-  require size >= 0,
-    every other in 0..size {
-      Int(call.nodes.has(other)) == Int(call.a_nodes.has(other)) + Int(call.b_nodes.has(other))
-    }
-
-  spec hub = hub_of(routes, call.node)
-  claim share_of(weights, routes, hub, call.nodes, size)
-    == share_of(weights, routes, hub, call.a_nodes, size)
-      + share_of(weights, routes, hub, call.b_nodes, size)
-
-  if size > 0 { combines_shares(weights, routes, call, size - 1) }
-}
-
-proof fn finishes_share(weights: [Int]?, routes: [Route], call: FinishCall<Int>, size: Int) {
-  require size >= 0,
-    every other in 0..size {
-      Int(call.nodes.has(other)) == Int(call.others.has(other)) + Int(other == call.node)
-    }
-
-  spec hub = hub_of(routes, call.node)
-  spec others = share_of(weights, routes, hub, call.others, size)
-  claim share_of(weights, routes, hub, call.nodes, size)
-    == others + if 0 <= call.node < size { amount_at(weights, call.node) } else { 0 }
-  claim if every other in 0..size { not call.others.has(other) } { others == 0 }
-
-  if size > 0 { finishes_share(weights, routes, call, size - 1) }
 }
 
 proof fn shares_stay_right(tree: Tree, weights: [Int]?, routes: [Route]) {
@@ -97,7 +71,11 @@ proof fn shares_stay_right(tree: Tree, weights: [Int]?, routes: [Route]) {
       )
     }
   } by {
-    finishes_share(weights, routes, call, routes.size)
+    sums_finished(
+      call,
+      routes.size,
+      other => sent_to(weights, routes, hub_of(routes, call.node), other),
+    )
   }
 }
 
@@ -125,13 +103,6 @@ proof fn fold_weighs_areas(tree: Tree, weights: [Int]?, routes: [Route], served:
   )
 }
 
-proof fn is_a_share(weights: [Int]?, routes: [Route], hub: Int?, nodes: Marks, size: Int) {
-  require has_no_negative(weights)
-  claim 0 <= share_of(weights, routes, hub, nodes, size) <= total_weight(weights, size)
-
-  if size > 0 { is_a_share(weights, routes, hub, nodes, size - 1) }
-}
-
 proof fn shares_never_stop(tree: Tree, weights: [Int]?, routes: [Route]) {
   require routes.size == tree.node_count, routes.size <= 1 << 48
   require has_size(weights, tree.node_count), stay_in_areas(tree, routes)
@@ -148,8 +119,17 @@ proof fn shares_never_stop(tree: Tree, weights: [Int]?, routes: [Route]) {
       0 <= call.a + call.b <= Int.max_value()
     }
   } by {
-    combines_shares(weights, routes, call, routes.size)
-    is_a_share(weights, routes, hub_of(routes, call.node), call.nodes, routes.size)
+    sums_combined(
+      call,
+      routes.size,
+      other => sent_to(weights, routes, hub_of(routes, call.node), other),
+    )
+    sums_no_more(
+      call.nodes,
+      routes.size,
+      other => sent_to(weights, routes, hub_of(routes, call.node), other),
+      other => amount_at(weights, other),
+    )
   }
 
   prove every call: FinishCall<Int> {
@@ -157,7 +137,11 @@ proof fn shares_never_stop(tree: Tree, weights: [Int]?, routes: [Route]) {
       0 <= amount_at(weights, call.node) + (call.branches else 0) <= Int.max_value()
     }
   } by {
-    finishes_share(weights, routes, call, routes.size)
+    sums_finished(
+      call,
+      routes.size,
+      other => sent_to(weights, routes, hub_of(routes, call.node), other),
+    )
   }
 
   shares_stay_right(tree, weights, routes)
@@ -198,12 +182,13 @@ proof fn weighs_hub(
 ) {
   require every other in hubs { 0 <= other < tree.node_count }
   require are_shortest(tree, hubs, lengths, routes), stay_in_areas(tree, routes)
-  claim served_by(weights, routes, hub)
-    == if hub_of(routes, hub) == hub {
-      share_of(weights, routes, hub_of(routes, hub), all_nodes(tree), routes.size)
-    } else {
-      0
-    }
+
+  spec served = served_by(weights, routes, hub)
+  claim if hub_of(routes, hub) == hub {
+    is_share(weights, routes, hub, all_nodes(tree), served)
+  } else {
+    served == 0
+  }
 
   if hub_of(routes, hub) != hub {
     prove every node in 0..routes.size { hub_of(routes, node) != hub } by {
@@ -227,8 +212,13 @@ proof fn starts_route(tree: Tree, lengths: [Int]?, routes: [Route], link: Int, e
 proof fn weighs_side(tree: Tree, weights: [Int]?, routes: [Route], link: Int, end: Int) {
   require routes.size == tree.node_count, stay_in_areas(tree, routes), is_end_of(tree, link, end)
   require is_on_route(tree, routes, link, end)
-  claim carried_by(tree, weights, routes, link)
-    == share_of(weights, routes, hub_of(routes, end), side_of(tree, link, end), routes.size)
+  claim is_share(
+    weights,
+    routes,
+    end,
+    side_of(tree, link, end),
+    carried_by(tree, weights, routes, link),
+  )
 }
 
 proof fn weighs_unused(tree: Tree, weights: [Int]?, routes: [Route], link: Int) {
@@ -272,15 +262,6 @@ proof fn areas_are_right(
       weighs_unused(tree, weights, routes, link)
     }
   }
-}
-
-// With no negative term, a partial sum only overflows if the whole one would.
-proof fn grows_with_size(size: Int, whole: Int, term: fn(Int) -> Int) {
-  require 0 <= size <= whole, every at in 0..whole { term(at) >= 0 }
-  decreases whole
-  claim 0 <= range_list(0, size).sum(term) <= range_list(0, whole).sum(term)
-
-  if whole > 0 { grows_with_size(min(size, whole - 1), whole - 1, term) }
 }
 
 proof fn journeys_add_up(weights: [Int]?, routes: [Route], size: Int) {

@@ -30,6 +30,11 @@ proof fn adds_length(tree: Tree, lengths: [Int]?, crossing: Crossing, other: Int
   )
 }
 
+// What another node adds to this one's total distance.
+spec fn travel_of(tree: Tree, lengths: [Int]?, weights: [Int]?, node: Int, other: Int) -> Int {
+  amount_at(weights, other) * distance_between(tree.links, lengths, node, other)
+}
+
 // The total weighted distance from one node to some others, out of the first `size`.
 spec fn distance_to(
   tree: Tree,
@@ -39,11 +44,7 @@ spec fn distance_to(
   nodes: Marks,
   size: Int,
 ) -> Int {
-  range_list(0, size).sum(other => if nodes.has(other) {
-    amount_at(weights, other) * distance_between(tree.links, lengths, node, other)
-  } else {
-    0
-  })
+  sum_over(nodes, size, other => travel_of(tree, lengths, weights, node, other))
 }
 
 spec fn is_load(
@@ -69,46 +70,17 @@ proof fn moves_load(tree: Tree, lengths: [Int]?, weights: [Int]?, crossing: Cros
   if size > 0 {
     moves_load(tree, lengths, weights, crossing, size - 1)
     if nodes.has(size - 1) { adds_length(tree, lengths, crossing, size - 1) }
+    spec last = size - 1
+    prove if nodes.has(last) {
+      travel_of(tree, lengths, weights, crossing.to, last)
+        == travel_of(tree, lengths, weights, crossing.from, last)
+          + amount_at(weights, last) * amount_at(lengths, crossing.link)
+    }
+
+    prove weight_of(weights, nodes, size)
+      == weight_of(weights, nodes, last)
+        + if nodes.has(last) { amount_at(weights, last) } else { 0 }
   }
-}
-
-proof fn combines_loads(
-  tree: Tree,
-  lengths: [Int]?,
-  weights: [Int]?,
-  call: CombineCall<Load>,
-  size: Int,
-) {
-  require size >= 0,
-    every other in 0..size {
-      Int(call.nodes.has(other)) == Int(call.a_nodes.has(other)) + Int(call.b_nodes.has(other))
-    }
-
-  claim distance_to(tree, lengths, weights, call.node, call.nodes, size)
-    == distance_to(tree, lengths, weights, call.node, call.a_nodes, size)
-      + distance_to(tree, lengths, weights, call.node, call.b_nodes, size)
-
-  if size > 0 { combines_loads(tree, lengths, weights, call, size - 1) }
-}
-
-proof fn finishes_load(
-  tree: Tree,
-  lengths: [Int]?,
-  weights: [Int]?,
-  call: FinishCall<Load>,
-  size: Int,
-) {
-  require size >= 0,
-    every other in 0..size {
-      Int(call.nodes.has(other)) == Int(call.others.has(other)) + Int(other == call.node)
-    }
-
-  spec total = distance_to(tree, lengths, weights, call.node, call.others, size)
-  claim distance_to(tree, lengths, weights, call.node, call.nodes, size) == total
-  claim if every other in 0..size { not call.others.has(other) } { total == 0 }
-
-  is_no_way_off(tree, lengths, call.node)
-  if size > 0 { finishes_load(tree, lengths, weights, call, size - 1) }
 }
 
 proof fn loads_stay_right(tree: Tree, lengths: [Int]?, weights: [Int]?) {
@@ -145,7 +117,7 @@ proof fn loads_stay_right(tree: Tree, lengths: [Int]?, weights: [Int]?) {
           == call.a.distance + call.b.distance
     }
   } by {
-    combines_loads(tree, lengths, weights, call, size)
+    sums_combined(call, size, other => travel_of(tree, lengths, weights, call.node, other))
   }
 
   prove every call: FinishCall<Load> {
@@ -159,33 +131,15 @@ proof fn loads_stay_right(tree: Tree, lengths: [Int]?, weights: [Int]?) {
           == (call.branches?.distance else 0)
     }
   } by {
-    weighs_finished(weights, call, size)
-    finishes_load(tree, lengths, weights, call, size)
+    sums_finished(call, size, other => amount_at(weights, other))
+    sums_finished(call, size, other => travel_of(tree, lengths, weights, call.node, other))
+    is_no_way_off(tree, lengths, call.node)
   }
 }
 
 proof fn is_never_negative(tree: Tree, lengths: [Int]?, a: Int, b: Int) {
   require has_no_negative(lengths)
   claim distance_between(tree.links, lengths, a, b) >= 0
-}
-
-proof fn is_no_farther(
-  tree: Tree,
-  lengths: [Int]?,
-  weights: [Int]?,
-  node: Int,
-  nodes: Marks,
-  size: Int,
-) {
-  require has_no_negative(lengths), has_no_negative(weights), 0 <= size <= tree.node_count
-  claim 0
-    <= distance_to(tree, lengths, weights, node, nodes, size)
-    <= distance_to(tree, lengths, weights, node, all_nodes(tree), size)
-
-  if size > 0 {
-    is_no_farther(tree, lengths, weights, node, nodes, size - 1)
-    is_never_negative(tree, lengths, node, size - 1)
-  }
 }
 
 // A part's load is no more than the whole tree's.
@@ -195,10 +149,21 @@ proof fn load_fits(tree: Tree, lengths: [Int]?, weights: [Int]?, node: Int, node
   claim 0 <= weight_of(weights, nodes, tree.node_count) <= Int.max_value()
   claim 0 <= distance_to(tree, lengths, weights, node, nodes, tree.node_count) <= Int.max_value()
 
-  weighs_no_more(weights, nodes, tree.node_count)
-  is_no_farther(tree, lengths, weights, node, nodes, tree.node_count)
-  prove distance_to(tree, lengths, weights, node, all_nodes(tree), tree.node_count)
+  spec size = tree.node_count
+  prove every other in 0..size { travel_of(tree, lengths, weights, node, other) >= 0 } by {
+    is_never_negative(tree, lengths, node, other)
+  }
+
+  sums_no_more(nodes, size, other => amount_at(weights, other), other => amount_at(weights, other))
+  sums_no_more(
+    nodes,
+    size,
+    other => travel_of(tree, lengths, weights, node, other),
+    other => travel_of(tree, lengths, weights, node, other),
+  )
+  prove range_list(0, size).sum(other => travel_of(tree, lengths, weights, node, other))
     == total_distance(tree, lengths, weights, node)
+  prove fits(total_distance(tree, lengths, weights, node))
 }
 
 proof fn loads_never_stop(tree: Tree, lengths: [Int]?, weights: [Int]?) {
@@ -233,8 +198,8 @@ proof fn loads_never_stop(tree: Tree, lengths: [Int]?, weights: [Int]?) {
       call.a.plus(call.b) returns _
     }
   } by {
-    weighs_combined(weights, call, size)
-    combines_loads(tree, lengths, weights, call, size)
+    sums_combined(call, size, other => amount_at(weights, other))
+    sums_combined(call, size, other => travel_of(tree, lengths, weights, call.node, other))
     load_fits(tree, lengths, weights, call.node, call.nodes)
   }
 
@@ -246,7 +211,7 @@ proof fn loads_never_stop(tree: Tree, lengths: [Int]?, weights: [Int]?) {
       load_at(weights, call.node, call.branches) returns _
     }
   } by {
-    weighs_finished(weights, call, size)
+    sums_finished(call, size, other => amount_at(weights, other))
   }
 
   loads_stay_right(tree, lengths, weights)

@@ -154,7 +154,7 @@ proof fn combines_separately<Answer: Owned, Branch: Owned + Copy>(
   spec branches = branches_among(tree, call.node, call.nodes, depth, cross, combine, finish)
   claim identical(combine_all(branches, combine), some(combine(call.a, call.b)))
 
-  weighs_combined(none, call, tree.node_count)
+  sums_combined(call, tree.node_count, other => amount_at(none, other))
   combines_halves(
     branches_among(tree, call.node, call.a_nodes, depth, cross, combine, finish),
     branches_among(tree, call.node, call.b_nodes, depth, cross, combine, finish),
@@ -181,7 +181,7 @@ proof fn finishes_separately<Answer: Owned, Branch: Owned + Copy>(
   spec branches = branches_among(tree, call.node, call.nodes, depth, cross, combine, finish)
   claim identical(combine_all(branches, combine), call.branches)
 
-  weighs_finished(none, call, tree.node_count)
+  sums_finished(call, tree.node_count, other => amount_at(none, other))
   crosses_one_cut(tree)
 
   prove identical(
@@ -281,7 +281,7 @@ proof fn keep_separate_folds<Answer: Owned, Branch: Owned + Copy>(
       )
     }
   } by {
-    weighs_finished(none, call, tree.node_count)
+    sums_finished(call, tree.node_count, other => amount_at(none, other))
     prove every depth in size_of(tree, call.nodes)..=tree.node_count {
       identical(
         combine_all(

@@ -1,165 +1,58 @@
-// Why the ready-made folds add up the right weights.
+// Sums over some of the nodes. The folds for traffic, total distances and areas each add up a
+// different term, and share these lemmas.
 
 part of reroot
 
-// The total weight of some nodes, out of the first `size`.
-spec fn weight_of(weights: [Int]?, nodes: Marks, size: Int) -> Int {
-  range_list(0, size).sum(node => if nodes.has(node) { amount_at(weights, node) } else { 0 })
+// The sum of a term for each of some nodes, out of the first `size`.
+spec fn sum_over(nodes: Marks, size: Int, term: fn(Int) -> Int) -> Int {
+  range_list(0, size).sum(node => if nodes.has(node) { term(node) } else { 0 })
 }
 
-proof fn weighs_combined<Branch>(weights: [Int]?, call: CombineCall<Branch>, size: Int) {
+spec fn weight_of(weights: [Int]?, nodes: Marks, size: Int) -> Int {
+  sum_over(nodes, size, node => amount_at(weights, node))
+}
+
+// Two branches stand for different nodes, so their sums add up.
+proof fn sums_combined<Branch>(call: CombineCall<Branch>, size: Int, term: fn(Int) -> Int) {
   require size >= 0,
     every other in 0..size {
       Int(call.nodes.has(other)) == Int(call.a_nodes.has(other)) + Int(call.b_nodes.has(other))
     }
 
-  claim weight_of(weights, call.nodes, size)
-    == weight_of(weights, call.a_nodes, size) + weight_of(weights, call.b_nodes, size)
+  claim sum_over(call.nodes, size, term)
+    == sum_over(call.a_nodes, size, term) + sum_over(call.b_nodes, size, term)
 
-  if size > 0 { weighs_combined(weights, call, size - 1) }
+  if size > 0 { sums_combined(call, size - 1, term) }
 }
 
-proof fn weighs_finished<Branch>(weights: [Int]?, call: FinishCall<Branch>, size: Int) {
+// Finishing a node adds its own term to the sum of its branches, which is 0 if there are none.
+proof fn sums_finished<Branch>(call: FinishCall<Branch>, size: Int, term: fn(Int) -> Int) {
   require size >= 0,
     every other in 0..size {
       Int(call.nodes.has(other)) == Int(call.others.has(other)) + Int(other == call.node)
     }
 
-  claim weight_of(weights, call.nodes, size)
-    == weight_of(weights, call.others, size)
-      + if 0 <= call.node < size { amount_at(weights, call.node) } else { 0 }
-  claim if every other in 0..size { not call.others.has(other) } {
-    weight_of(weights, call.others, size) == 0
-  }
+  spec others = sum_over(call.others, size, term)
+  claim sum_over(call.nodes, size, term)
+    == others + if 0 <= call.node < size { term(call.node) } else { 0 }
+  claim if every other in 0..size { not call.others.has(other) } { others == 0 }
 
-  if size > 0 { weighs_finished(weights, call, size - 1) }
+  if size > 0 { sums_finished(call, size - 1, term) }
 }
 
-// Each node on one side of a link makes a pair with each node on the other.
-proof fn multiplies_sides(tree: Tree, weights: [Int]?, link: Int, size: Int) {
-  require 0 <= link < tree.links.size, 0 <= size <= tree.node_count
-  decreases size
+// If each term is between 0 and its bound, a sum over some nodes is at most that of all the bounds.
+proof fn sums_no_more(nodes: Marks, size: Int, term: fn(Int) -> Int, bound: fn(Int) -> Int) {
+  require every node in 0..size { 0 <= term(node) <= bound(node) }
+  claim 0 <= sum_over(nodes, size, term) <= range_list(0, size).sum(bound)
 
-  spec first = side_of(tree, link, tree.links[link].0)
-  spec second = side_of(tree, link, tree.links[link].1)
-  claim traffic_across(tree.links, weights, link, size)
-    == weight_of(weights, first, size) * weight_of(weights, second, size)
-
-  if size > 0 {
-    spec last = size - 1
-    spec across = if first.has(last) { second } else { first }
-    multiplies_sides(tree, weights, link, last)
-    separates_own_ends(tree, link, link)
-    sum_scaled(
-      range_list(0, last),
-      amount_at(weights, last),
-      node => if across.has(node) { amount_at(weights, node) } else { 0 },
-      node => pair_traffic(tree.links, weights, link, node, last),
-    )
-  }
+  if size > 0 { sums_no_more(nodes, size - 1, term, bound) }
 }
 
-proof fn weighs_no_more(weights: [Int]?, nodes: Marks, size: Int) {
-  require has_no_negative(weights)
-  claim 0 <= weight_of(weights, nodes, size) <= total_weight(weights, size)
+// With no negative term, a partial sum only overflows if the whole one would.
+proof fn grows_with_size(size: Int, whole: Int, term: fn(Int) -> Int) {
+  require 0 <= size <= whole, every at in 0..whole { term(at) >= 0 }
+  decreases whole
+  claim 0 <= range_list(0, size).sum(term) <= range_list(0, whole).sum(term)
 
-  if size > 0 { weighs_no_more(weights, nodes, size - 1) }
-}
-
-proof fn weights_stay_right(tree: Tree, weights: [Int]?) {
-  require has_size(weights, tree.node_count)
-
-  spec size = tree.node_count
-  claim keep_right<Int, Int, MeasureError>(
-    tree,
-    unchanged,
-    add,
-    (node, branches) => with_weight(weights, node, branches),
-    (_, nodes, total) => total == weight_of(weights, nodes, size),
-    (_, nodes, total) => total == weight_of(weights, nodes, size),
-  )
-  claim if has_no_negative(weights) and fits(total_weight(weights, size)) {
-    return_when_fair<Int, Int, MeasureError>(
-      tree,
-      unchanged,
-      add,
-      (node, branches) => with_weight(weights, node, branches),
-      (_, nodes, total) => total == weight_of(weights, nodes, size),
-      (_, nodes, total) => total == weight_of(weights, nodes, size),
-    )
-  }
-
-  prove every call: CombineCall<Int> {
-    if call.is_fair(tree, (_, nodes, total) => total == weight_of(weights, nodes, size)) {
-      call.a + call.b == weight_of(weights, call.nodes, size)
-    }
-  }
-
-  prove every call: FinishCall<Int> {
-    if call.is_fair(tree, (_, nodes, total) => total == weight_of(weights, nodes, size)) {
-      amount_at(weights, call.node) + (call.branches else 0) == weight_of(weights, call.nodes, size)
-    }
-  } by {
-    weighs_finished(weights, call, size)
-  }
-
-  prove every nodes: Marks {
-    if has_no_negative(weights) {
-      0 <= weight_of(weights, nodes, size) <= total_weight(weights, size)
-    }
-  }
-}
-
-proof fn weights_never_stop(tree: Tree, weights: [Int]?) {
-  require has_size(weights, tree.node_count), has_no_negative(weights), traffic_fits(tree, weights)
-  claim not fold_stops<Int, Int, MeasureError>(
-    tree,
-    unchanged,
-    add,
-    (node, branches) => with_weight(weights, node, branches),
-  )
-
-  spec size = tree.node_count
-  weights_stay_right(tree, weights)
-  never_stops<Int, Int, MeasureError>(
-    tree,
-    unchanged,
-    add,
-    (node, branches) => with_weight(weights, node, branches),
-    (_, nodes, total) => total == weight_of(weights, nodes, size),
-    (_, nodes, total) => total == weight_of(weights, nodes, size),
-  )
-}
-
-proof fn traffic_is_right(tree: Tree, weights: [Int]?, totals: Folded<Int>) {
-  require has_size(weights, tree.node_count), has_no_negative(weights)
-  require is_fold_of<Int, Int, MeasureError>(
-    tree,
-    totals,
-    unchanged,
-    add,
-    (node, branches) => with_weight(weights, node, branches),
-  )
-  claim totals.answers.get(0) == total_weight(weights, tree.node_count)
-  claim every link, (a, b) in totals.sides {
-    a >= 0 and b >= 0 and a * b == traffic_across(tree.links, weights, link, tree.node_count)
-  }
-
-  spec size = tree.node_count
-  weights_stay_right(tree, weights)
-  counts_each_node_once<Int, Int, MeasureError>(
-    tree,
-    totals,
-    unchanged,
-    add,
-    (node, branches) => with_weight(weights, node, branches),
-    (_, nodes, total) => total == weight_of(weights, nodes, size),
-    (_, nodes, total) => total == weight_of(weights, nodes, size),
-  )
-  prove every link, (a, b) in totals.sides {
-    a >= 0 and b >= 0 and a * b == traffic_across(tree.links, weights, link, size)
-  } by {
-    multiplies_sides(tree, weights, link, size)
-    weighs_no_more(weights, side_of(tree, link, tree.links[link].0), size)
-  }
+  if whole > 0 { grows_with_size(min(size, whole - 1), whole - 1, term) }
 }
