@@ -5,7 +5,7 @@ pub module
 import graph
 
 part fold, rooted, amounts, measures, hubs, serve, plan, terms, laws
-part proofs/peel, proofs/parts, proofs/paths, proofs/cuts, proofs/outline
+part proofs/bounds, proofs/peel, proofs/parts, proofs/paths, proofs/cuts, proofs/outline
 part proofs/calls, proofs/counting, proofs/progress, proofs/combining, proofs/separate, proofs/sums
 part proofs/weights, proofs/distances
 part proofs/detours, proofs/offers, proofs/nearest, proofs/usual, proofs/ties

@@ -40,7 +40,7 @@ proof fn ends_at_border(
 }
 
 proof fn shares_stay_right(tree: Tree, weights: [Int]?, routes: [Route]) {
-  require routes.size == tree.node_count, routes.size <= 1 << 48
+  require routes.size == tree.node_count, routes.size <= max_list_size
   require has_size(weights, tree.node_count), stay_in_areas(tree, routes)
   claim keep_right<Int, Int, MeasureError>(
     tree,
@@ -80,7 +80,7 @@ proof fn shares_stay_right(tree: Tree, weights: [Int]?, routes: [Route]) {
 }
 
 proof fn fold_weighs_areas(tree: Tree, weights: [Int]?, routes: [Route], served: Folded<Int>) {
-  require routes.size == tree.node_count, routes.size <= 1 << 48
+  require routes.size == tree.node_count, routes.size <= max_list_size
   require has_size(weights, tree.node_count), stay_in_areas(tree, routes)
   require is_fold_of<Int, Int, MeasureError>(
     tree,
@@ -104,7 +104,7 @@ proof fn fold_weighs_areas(tree: Tree, weights: [Int]?, routes: [Route], served:
 }
 
 proof fn shares_never_stop(tree: Tree, weights: [Int]?, routes: [Route]) {
-  require routes.size == tree.node_count, routes.size <= 1 << 48
+  require routes.size == tree.node_count, routes.size <= max_list_size
   require has_size(weights, tree.node_count), stay_in_areas(tree, routes)
   require has_no_negative(weights), fits(total_weight(weights, tree.node_count))
   claim not fold_stops<Int, Int, MeasureError>(
@@ -241,7 +241,7 @@ proof fn areas_are_right(
 ) {
   require every hub in hubs { 0 <= hub < tree.node_count }
   require are_shortest(tree, hubs, lengths, routes), stay_in_areas(tree, routes)
-  require weighs_areas(tree, weights, routes, served), routes.size <= 1 << 48
+  require weighs_areas(tree, weights, routes, served), routes.size <= max_list_size
   claim every hub, weight in served.answers {
     served_by(weights, routes, hub) == if hub_of(routes, hub) == hub { weight } else { 0 }
   } by {

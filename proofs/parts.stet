@@ -99,7 +99,7 @@ spec fn leaf_beyond(links: [(Int, Int)], is_left: [Bool], node: Int, size: Int) 
 // Links with no loop have at least two leaves, so one of them isn't the root.
 proof fn has_a_leaf(links: [(Int, Int)], is_left: [Bool], root: Int) {
   require are_in_range(links), is_left.size == links.size, closes_no_loop(links, links.size)
-  require links.size <= 1 << 56
+  require links.size <= max_size
   claim not is_left.has(true) or any node in 0..=links.size {
     node != root and count_left(links, is_left, node, links.size) == 1
   }

@@ -41,7 +41,7 @@ proof fn joins_paths(
 
 // A path between two nodes that the first `size` links connect.
 spec fn path_between(links: [(Int, Int)], size: Int, cut: Int?, from: Int, to: Int) -> [Crossing] {
-  require 0 <= size <= links.size, links.size <= 1 << 48, are_within(links, 1 << 56)
+  require 0 <= size <= links.size, links.size <= max_list_size, are_within(links, max_size)
   require part_of(links, size, cut, from) == part_of(links, size, cut, to)
   decreases size
   claim is_path(links, result, from, to)
@@ -68,7 +68,7 @@ spec fn path_between(links: [(Int, Int)], size: Int, cut: Int?, from: Int, to: I
 
 // If a link's ends are connected without it, then it's on a loop.
 proof fn finds_loop(links: [(Int, Int)], size: Int, cut: Int?, link: Int) {
-  require 0 <= size <= links.size, links.size <= 1 << 48, are_within(links, 1 << 56)
+  require 0 <= size <= links.size, links.size <= max_list_size, are_within(links, max_size)
   require 0 <= link < links.size, link == size or link == cut
   require part_of(links, size, cut, links[link].0) == part_of(links, size, cut, links[link].1)
   claim any walk: List<Crossing> { is_loop(links, walk) }
@@ -97,7 +97,7 @@ proof fn finds_island(links: [(Int, Int)], node_count: Int) {
 }
 
 proof fn real_tree_has_no_fault(links: [(Int, Int)], node_count: Int) {
-  require links.size <= 1 << 48, is_tree(node_count, links)
+  require links.size <= max_list_size, is_tree(node_count, links)
   claim closes_no_loop(links, links.size) and reaches_all(links, node_count)
 
   if not reaches_all(links, node_count) { finds_island(links, node_count) }

@@ -34,8 +34,8 @@ spec fn count_left(links: [(Int, Int)], is_left: [Bool], node: Int, size: Int) -
 }
 
 spec fn xor_left(links: [(Int, Int)], is_left: [Bool], node: Int, size: Int) -> Int {
-  require size <= links.size, size <= is_left.size, size <= 1 << 56
-  claim 0 <= result < 1 << 56
+  require size <= links.size, size <= is_left.size, size <= max_size
+  claim 0 <= result < max_size
 
   if size <= 0 { return 0 }
   earlier = xor_left(links, is_left, node, size - 1)
@@ -47,18 +47,18 @@ spec fn xor_left(links: [(Int, Int)], is_left: [Bool], node: Int, size: Int) -> 
 }
 
 proof fn xor_cancels(a: Int, b: Int) {
-  require 0 <= a < 1 << 56, 0 <= b < 1 << 56
+  require 0 <= a < max_size, 0 <= b < max_size
   claim (a ^ b) ^ b == a
 }
 
 proof fn xor_swaps(a: Int, b: Int, c: Int) {
-  require 0 <= a < 1 << 56, 0 <= b < 1 << 56, 0 <= c < 1 << 56
+  require 0 <= a < max_size, 0 <= b < max_size, 0 <= c < max_size
   claim (a ^ b) ^ c == (a ^ c) ^ b
 }
 
 // If a node has one link left, then the xor is that link's number.
 proof fn finds_last_link(links: [(Int, Int)], is_left: [Bool], node: Int, size: Int) {
-  require 0 <= size <= links.size, size <= is_left.size, size <= 1 << 56
+  require 0 <= size <= links.size, size <= is_left.size, size <= max_size
 
   spec count = count_left(links, is_left, node, size)
   spec xor = xor_left(links, is_left, node, size)
@@ -77,7 +77,7 @@ proof fn finds_last_link(links: [(Int, Int)], is_left: [Bool], node: Int, size: 
 }
 
 proof fn removes_link(links: [(Int, Int)], is_left: [Bool], link: Int, node: Int, size: Int) {
-  require 0 <= size <= links.size <= 1 << 56, size <= is_left.size
+  require 0 <= size <= links.size <= max_size, size <= is_left.size
   require 0 <= link < links.size, link < is_left.size, is_left[link]
 
   spec rest = is_left.with_item_at(link, false)
@@ -94,7 +94,7 @@ proof fn removes_link(links: [(Int, Int)], is_left: [Bool], link: Int, node: Int
 }
 
 spec fn is_tally(remaining: [Remaining], links: [(Int, Int)], is_left: [Bool], size: Int) -> Bool {
-  require size <= links.size, size <= is_left.size, size <= 1 << 56
+  require size <= links.size, size <= is_left.size, size <= max_size
 
   every node, tally in remaining {
     tally.count == count_left(links, is_left, node, size)
