@@ -27,11 +27,11 @@ pub fn Tree.plan_for_limit(
 
   spec network = Network { tree: self, lengths, weights, open, sites }
   claim if succeeds {
-    network.is_true(result) and network.is_best_for_limit(result, limit)
+    network.is_plan_as_stated(result) and network.is_best_for_limit(result, limit)
   }
 
   spec is_valid = has_no_negative(lengths) and has_no_negative(weights)
-  claim succeeds == (is_valid and limit >= 0 and network.reaches_first(limit, @node_count))
+  claim succeeds == (is_valid and limit >= 0 and network.reaches_all_before(limit, @node_count))
   claim every link in 0..@links.size {
     if is_first_negative(lengths, link) { fails MeasureError.negative_length(link) }
   }
@@ -46,7 +46,7 @@ pub fn Tree.plan_for_limit(
   claim every node in 0..@node_count {
     if is_valid
         and limit >= 0
-        and network.reaches_first(limit, node)
+        and network.reaches_all_before(limit, node)
         and network.is_out_of_reach(limit, node) {
       fails HubError.out_of_reach(node)
     }
@@ -84,7 +84,7 @@ pub fn Tree.plan_for_budget(
 
   spec network = Network { tree: self, lengths, weights, open, sites }
   claim if succeeds {
-    network.is_true(result) and network.is_best_for_budget(result, budget)
+    network.is_plan_as_stated(result) and network.is_best_for_budget(result, budget)
   }
 
   spec is_valid = has_no_negative(lengths) and has_no_negative(weights)

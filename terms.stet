@@ -545,8 +545,8 @@ pub spec fn Network.is_shorter(self, new_hubs: [Int], journey: Int) -> Bool {
   journey > 0 and @is_plan(new_hubs, journey - 1)
 }
 
-// Whether a plan lists allowed sites in order, and states its true longest journey.
-pub spec fn Network.is_true(self, plan: Plan) -> Bool {
+// Whether a plan lists allowed sites in order, and its longest journey is just what it states.
+pub spec fn Network.is_plan_as_stated(self, plan: Plan) -> Bool {
   Plan { new_hubs, longest_journey } = plan
   (every i in 1..new_hubs.size { new_hubs[i - 1] < new_hubs[i] })
     and longest_journey >= 0
@@ -577,9 +577,9 @@ pub spec fn Network.is_out_of_reach(self, limit: Int, node: Int) -> Bool {
   }
 }
 
-// Whether none of the first `size` nodes is out of reach.
-pub spec fn Network.reaches_first(self, limit: Int, size: Int) -> Bool {
-  every node in 0..size { not @is_out_of_reach(limit, node) }
+// Whether no node with a number below `end` is out of reach.
+pub spec fn Network.reaches_all_before(self, limit: Int, end: Int) -> Bool {
+  every node in 0..end { not @is_out_of_reach(limit, node) }
 }
 
 // Whether a node counts, and no hub is open or can be opened.

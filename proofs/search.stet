@@ -63,14 +63,14 @@ proof fn has_same_plans(network: Network, places: [Place], limit: Int) {
 proof fn suits_budget(network: Network, places: [Place], budget: Int, plan: Plan) {
   require network.has_survey(places),
     is_tightest(network.tree, network.lengths, places, budget, plan)
-  claim network.is_true(plan) and network.is_best_for_budget(plan, budget)
+  claim network.is_plan_as_stated(plan) and network.is_best_for_budget(plan, budget)
 }
 
 proof fn suits_limit(network: Network, places: [Place], limit: Int, budget: Int, plan: Plan) {
   require network.has_survey(places), plan.longest_journey <= limit <= Int.max_value()
   require is_over_budget(network.tree, network.lengths, places, limit, budget - 1)
   require is_tightest(network.tree, network.lengths, places, budget, plan)
-  claim network.is_true(plan) and network.is_best_for_limit(plan, limit)
+  claim network.is_plan_as_stated(plan) and network.is_best_for_limit(plan, limit)
 }
 
 proof fn has_same_reach(network: Network, places: [Place], limit: Int) {
