@@ -5,7 +5,7 @@ pub module
 import graph
 
 part fold, rooted, amounts, measures, hubs, serve, plan, terms, laws
-part terms/fold, terms/serve, terms/ties
+part terms/fold, terms/amounts, terms/measures, terms/serve, terms/ties, terms/plan
 part proofs/bounds, proofs/peel, proofs/parts, proofs/paths, proofs/cuts, proofs/outline
 part proofs/calls, proofs/counting, proofs/progress, proofs/combining, proofs/separate, proofs/sums
 part proofs/weights, proofs/distances

@@ -182,166 +182,3 @@ pub spec fn outline_of(nodes: [RootedNode], tops: [Int], levels: Int) -> [Int] {
   first = nodes.get(tops[0]) else return []
   [tops[0]] + outline_of(nodes, first.children, levels - 1) + outline_of(nodes, tops[1..], levels)
 }
-
-// A link's length or a node's weight.
-pub spec fn amount_at(amounts: [Int]?, at: Int) -> Int {
-  if amounts is some(given) { given.get(at) else 0 } else { 1 }
-}
-
-pub spec fn has_no_negative(amounts: [Int]?) -> Bool {
-  if amounts is some(given) {
-    every amount in given { amount >= 0 }
-  } else {
-    true
-  }
-}
-
-pub spec fn fits(number: Int) -> Bool { number <= Int.max_value() }
-
-pub spec fn total_weight(weights: [Int]?, node_count: Int) -> Int {
-  range_list(0, node_count).sum(node => amount_at(weights, node))
-}
-
-pub spec fn is_first_negative(amounts: [Int]?, at: Int) -> Bool {
-  amount_at(amounts, at) < 0 and every earlier in 0..at { amount_at(amounts, earlier) >= 0 }
-}
-
-// The total length of the links on the path between two nodes.
-pub spec fn distance_between(links: [(Int, Int)], lengths: [Int]?, a: Int, b: Int) -> Int {
-  range_list(0, links.size)
-    .sum(link => if separates(links, link, a, b) { amount_at(lengths, link) } else { 0 })
-}
-
-pub spec fn total_distance(tree: Tree, lengths: [Int]?, weights: [Int]?, node: Int) -> Int {
-  range_list(0, tree.node_count)
-    .sum(other => amount_at(weights, other) * distance_between(tree.links, lengths, node, other))
-}
-
-pub spec fn totals_fit(tree: Tree, lengths: [Int]?, weights: [Int]?) -> Bool {
-  fits(total_weight(weights, tree.node_count))
-    and every node in 0..tree.node_count { fits(total_distance(tree, lengths, weights, node)) }
-}
-
-pub spec fn distances_fit(tree: Tree, lengths: [Int]?) -> Bool {
-  every a in 0..tree.node_count, b in 0..tree.node_count {
-    fits(distance_between(tree.links, lengths, a, b))
-  }
-}
-
-// Whether no node is farther from this one, and no earlier node is as far.
-pub spec fn is_farthest(tree: Tree, lengths: [Int]?, node: Int, far: Farthest) -> Bool {
-  0 <= far.node < tree.node_count
-    and far.distance == distance_between(tree.links, lengths, node, far.node)
-    and every other in 0..tree.node_count {
-      distance = distance_between(tree.links, lengths, node, other)
-      distance < far.distance or (distance == far.distance and far.node <= other)
-    }
-}
-
-// What a pair of nodes adds to a link's traffic.
-pub spec fn pair_traffic(links: [(Int, Int)], weights: [Int]?, link: Int, a: Int, b: Int) -> Int {
-  if separates(links, link, a, b) { amount_at(weights, a) * amount_at(weights, b) } else { 0 }
-}
-
-pub spec fn traffic_across(
-  links: [(Int, Int)],
-  weights: [Int]?,
-  link: Int,
-  node_count: Int,
-) -> Int {
-  range_list(0, node_count)
-    .sum(b => range_list(0, b).sum(a => pair_traffic(links, weights, link, a, b)))
-}
-
-pub spec fn traffic_fits(tree: Tree, weights: [Int]?) -> Bool {
-  fits(total_weight(weights, tree.node_count)) and every link in 0..tree.links.size {
-    fits(traffic_across(tree.links, weights, link, tree.node_count))
-  }
-}
-
-// The same as `distance_between`, for proofs that needn't look at its sum.
-pub spec fn Tree.distance(self, lengths: [Int]?, a: Int, b: Int) -> Int {
-  opaque
-  distance_between(@links, lengths, a, b)
-}
-
-pub spec fn is_allowed(tree: Tree, sites: [Int]?, node: Int) -> Bool {
-  0 <= node < tree.node_count and if sites is some(given) { given.has(node) } else { true }
-}
-
-// Whether one of these hubs is within a limit of a node.
-pub spec fn is_covered(tree: Tree, lengths: [Int]?, hubs: [Int], limit: Int, node: Int) -> Bool {
-  any hub in hubs { tree.distance(lengths, node, hub) <= limit }
-}
-
-// What a plan is made for.
-pub spec data Network { tree: Tree, lengths: [Int]?, weights: [Int]?, open: [Int], sites: [Int]? }
-
-// Whether a node counts, and has no open hub within a limit.
-pub spec fn Network.needs_hub(self, limit: Int, node: Int) -> Bool {
-  amount_at(@weights, node) > 0 and not is_covered(@tree, @lengths, @open, limit, node)
-}
-
-// Whether some new hubs are at allowed sites, and with the open ones, leave no counting node's
-// journey over a limit.
-pub spec fn Network.is_plan(self, new_hubs: [Int], limit: Int) -> Bool {
-  (every hub in new_hubs { is_allowed(@tree, @sites, hub) }) and every node in 0..@tree.node_count {
-    if @needs_hub(limit, node) { is_covered(@tree, @lengths, new_hubs, limit, node) }
-  }
-}
-
-// Whether some new hubs are a plan whose longest journey is less than this one.
-pub spec fn Network.is_shorter(self, new_hubs: [Int], journey: Int) -> Bool {
-  journey > 0 and @is_plan(new_hubs, journey - 1)
-}
-
-// Whether a plan lists allowed sites in order, and its longest journey is just what it states.
-pub spec fn Network.is_plan_as_stated(self, plan: Plan) -> Bool {
-  Plan { new_hubs, longest_journey } = plan
-  (every i in 1..new_hubs.size { new_hubs[i - 1] < new_hubs[i] })
-    and longest_journey >= 0
-    and @is_plan(new_hubs, longest_journey)
-    and not @is_shorter(new_hubs, longest_journey)
-}
-
-pub spec fn Network.is_best_for_limit(self, plan: Plan, limit: Int) -> Bool {
-  plan.longest_journey <= limit and every other: List<Int> {
-    if other.size < plan.new_hubs.size {
-      not @is_plan(other, limit)
-    } else {
-      other.size > plan.new_hubs.size or not @is_shorter(other, plan.longest_journey)
-    }
-  }
-}
-
-pub spec fn Network.is_best_for_budget(self, plan: Plan, budget: Int) -> Bool {
-  plan.new_hubs.size <= budget and every other: List<Int> {
-    (other.size > budget or not @is_shorter(other, plan.longest_journey))
-      and (other.size >= plan.new_hubs.size or not @is_plan(other, plan.longest_journey))
-  }
-}
-
-pub spec fn Network.is_out_of_reach(self, limit: Int, node: Int) -> Bool {
-  @needs_hub(limit, node) and every site in 0..@tree.node_count {
-    if is_allowed(@tree, @sites, site) { @tree.distance(@lengths, node, site) > limit }
-  }
-}
-
-// Whether no node with a number below `end` is out of reach.
-pub spec fn Network.reaches_all_before(self, limit: Int, end: Int) -> Bool {
-  every node in 0..end { not @is_out_of_reach(limit, node) }
-}
-
-// Whether a node counts, and no hub is open or can be opened.
-pub spec fn Network.lacks_hub(self, budget: Int) -> Bool {
-  (any node in 0..@tree.node_count { amount_at(@weights, node) > 0 })
-    and @open.size == 0
-    and (budget == 0 or every site in 0..@tree.node_count { not is_allowed(@tree, @sites, site) })
-}
-
-// Whether any plan within a budget has a longest journey that fits in an Int.
-pub spec fn Network.has_plan_that_fits(self, budget: Int) -> Bool {
-  any new_hubs: List<Int> {
-    new_hubs.size <= budget and @is_plan(new_hubs, Int.max_value())
-  }
-}
