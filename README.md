@@ -155,7 +155,7 @@ With m links, there are 2m calls of `cross`, 3m + 1 of `finish` and at most 3m o
 None of those calls panics, given lists of the right size and roots, hubs, usual hubs and sites that are nodes.
 
 **A fold of your own,** when it returns:
-- If `combine` ignores order and grouping, each node's answer and both sides of each link equal a separate recursive fold (`separate_fold`, in terms.stet). If your functions can fail or panic, the separate fold uses *models* of them. A model always returns, and gives the same result whenever your function returns, as `+%` does for `+`. Then it's the model of `combine` that has to ignore order and grouping.
+- If `combine` ignores order and grouping, each node's answer and both sides of each link equal a separate recursive fold (`separate_fold`, in terms/fold.stet). If your functions can fail or panic, the separate fold uses *models* of them. A model always returns, and gives the same result whenever your function returns, as `+%` does for `+`. Then it's the model of `combine` that has to ignore order and grouping.
 - Whatever `combine` does, every node goes into each answer exactly once, and only a side's own nodes go into that side.
 - It makes the number of calls given above. The proof counts the calls that go through three helpers in fold.stet. That there are no others is only tested.
 

@@ -4,13 +4,19 @@ pub module
 
 import graph
 
-part fold, rooted, amounts, measures, hubs, serve, plan, terms, laws
-part terms/fold, terms/amounts, terms/measures, terms/serve, terms/ties, terms/plan
+// The code.
+part fold, rooted, amounts, measures, hubs, serve, plan
+
+// The terms that its claims are written in, and the lemmas that callers cite. Neither is compiled.
+part terms/fold, terms/tree, terms/rooted, terms/measures, terms/serve, terms/ties, terms/plan
+part terms/paths, terms/amounts, laws
+
+// The proofs.
 part proofs/bounds, proofs/peel, proofs/parts, proofs/paths, proofs/cuts, proofs/outline
-part proofs/calls, proofs/counting, proofs/progress, proofs/combining, proofs/separate, proofs/sums
-part proofs/weights, proofs/distances
-part proofs/detours, proofs/offers, proofs/nearest, proofs/usual, proofs/ties
-part proofs/areas, proofs/survey, proofs/covering, proofs/fewest, proofs/search
+part proofs/calls, proofs/counting, proofs/progress, proofs/combining, proofs/separate
+part proofs/sums, proofs/weights, proofs/distances
+part proofs/detours, proofs/offers, proofs/nearest, proofs/usual, proofs/ties, proofs/areas
+part proofs/survey, proofs/covering, proofs/fewest, proofs/search
 
 // An unrooted tree. Its nodes are numbered from 0, and a link's number is its index in `links`.
 // Keep names, lengths and other data in your own lists, indexed by those numbers.
