@@ -1,7 +1,17 @@
 # reroot
-Computes a fold over a tree as seen from every node at once, in linear time, along with the two sides of every link. Use it to choose a hub in a branching network, or whenever you'd otherwise run the same recursion from each possible root. It can also serve a network from several hubs, and plan where to build more.
+This Stet package asks the same question from every node of a tree, and gets all the answers in linear time. The question is a *fold*: a recursion that works from the leaves to a root. Use it to choose a hub in a branching network, or whenever you'd otherwise run the same recursion from each possible root. It can also serve a network from several hubs, and plan where to build more.
 
-Add it with `stet add DIR local/reroot`, where DIR is this folder.
+## A first example
+Run these commands in this folder, to make a project beside it that imports the package:
+
+```sh
+package=$PWD
+stet new ../app tool empty
+cd ../app
+stet add "$package" local/reroot
+```
+
+Put this program in the new project's src/main.stet. It asks how many links it is from each node to the farthest one.
 
 ```stet
 import local/reroot { Tree }
@@ -9,62 +19,95 @@ import local/reroot { Tree }
 fn main() {
   // 0 - 1 - 2 - 3, with 4 also linked to 2.
   tree = Tree(5, [(0, 1), (1, 2), (2, 3), (4, 2)])
-  lengths = [4, 1, 2, 7]
-
-  totals = tree.total_distances(lengths)
-  rooted = tree.rooted_at_lowest(totals)
-  Console.print("{totals}, so the hub is {rooted.root}")  // [28, 16, 15, 21, 36], so the hub is 2
-
-  // A fold of your own: how many links is it to the deepest node?
   heights = tree.fold<Int, Int>(
     (height, _crossing) => height + 1,     // Cross a link.
     (a, b) => max(a, b),                   // Combine branches.
     (_node, branches) => branches else 0,  // Finish a node.
   )
 
-  Console.print("{heights.answers}")   // [3, 2, 2, 3, 3]
-  Console.print("{heights.sides[0]}")  // (0, 2), at nodes 0 and 1 if their link is cut
-
-  // With a hub open at node 0, where should more go so that nobody travels more than 3?
-  plan = tree.plan_for_limit(3, lengths, open: [0])
-  Console.print("{plan.new_hubs}, with {plan.longest_journey}")  // [2, 4], with 2
-
-  // And if there's only money for one, at node 1 or node 3?
-  cheaper = tree.plan_for_budget(1, lengths, open: [0], sites: [1, 3])
-  Console.print("{cheaper.new_hubs}, with {cheaper.longest_journey}")  // [1], with 8
-
-  service = tree.serve([0, 2, 4], lengths)
-  Console.print("{service.routes.map(route => route.hub)}")  // [0, 2, 2, 2, 4]
-
-  // If every link is 1 long, node 1 is as near to hub 0 as to hub 2. It can keep its usual one.
-  kept = tree.serve([0, 2], usual_hubs: [none, 2, 2, 2, 2])
-  Console.print("{kept.routes.map(route => route.hub)}")  // [0, 2, 2, 2, 2]
+  Console.print("From each node: {heights.answers}")
+  Console.print("From nodes 0 and 1, if their link is cut: {heights.sides[0]}")
 }
 ```
 
+Then `stet run src/main.stet` prints:
+
+```text
+From each node: [3, 2, 2, 3, 3]
+From nodes 0 and 1, if their link is cut: (0, 2)
+```
+
+The other examples on this page run in the same way. [What's proved](#whats-proved) and [what's only tested](#whats-only-tested) are at the end.
+
+## Making a tree
+`Tree(node_count, links)` makes a tree. It fails with `NotATree` if there are no nodes, a link leads nowhere or closes a loop, or a node is disconnected. The failure names that link or node.
+
 Nodes are numbered from 0, and a link's number is its place in your list. Keep names and other data in your own lists, indexed by those numbers. demo/main.stet does that to place clinics among some villages.
+
+In any call on a tree, a list of the wrong size panics, and so does a root, hub, usual hub or site that isn't a node.
+
+## Writing a fold
+`fold(cross, combine, finish)` returns `answers`, with one for each node as the root, and `sides`, with a pair for each link. A fold has two types, written `fold<Answer, Branch>`, which are often the same.
+- `cross(answer, crossing)` carries a part's answer over link `crossing.link`, from node `crossing.from` to node `crossing.to`, and returns a branch. The two directions can differ.
+- `combine(a, b)` merges branches of one node. It needs no inverse and no neutral value, so `max` will do. **It has to ignore order and grouping.** A sum of floats only nearly does, so its last bits may differ from a separate fold's.
+- `finish(node, branches)` returns the answer at a node. `branches` is none if there aren't any.
+
+For a link `(a, b)`, `sides[link].0` is the fold of a's part with a as its root, once the link is cut, and `.1` is the same for b. If one of your functions fails, the fold stops and passes the failure on.
+
+With m links, there are 2m calls of `cross`, 3m + 1 of `finish` and at most 3m of `combine`, whatever the tree's shape. Nothing is recursive, so depth is no problem.
+
+**Keep branches small.** The fold keeps a partial combination at each link, so a branch that grows as it's combined takes quadratic time and memory. A list with an Int for each neighbor takes about 800 MB at a node that has 10,000.
+
+## Choosing one hub
+The package comes with three ready-made folds, and can rebuild the tree around the node that wins.
+
+```stet
+import local/reroot { Tree }
+
+fn main() {
+  tree = Tree(5, [(0, 1), (1, 2), (2, 3), (4, 2)])
+  lengths = [4, 1, 2, 7]
+  totals = tree.total_distances(lengths)
+  rooted = tree.rooted_at_lowest(totals)
+  Console.print("The totals are {totals}, so the hub is {rooted.root}.")
+}
+```
+
+```text
+The totals are [28, 16, 15, 21, 36], so the hub is 2.
+```
 
 | Call | What it gives |
 |-|-|
-| `Tree(node_count, links)` | A tree. It fails with `NotATree`, which names the link that closes a loop or leads nowhere, or a node that's disconnected. |
-| `fold(cross, combine, finish)` | `answers`, with one for each node, and `sides`, with a pair for each link. |
 | `total_distances(lengths, weights)` | For each node, the sum of its distances to the others, each multiplied by the other's weight. |
 | `farthest_nodes(lengths)` | For each node, the `node` that's farthest from it, and its `distance`. |
 | `traffic(weights)` | For each link, the number of pairs of nodes whose path uses it. A pair counts as the product of its weights. |
 | `rooted_at(node)` | The tree rebuilt around a node: each node's `parent()`, `up` link, `children` and `depth`, and a depth-first `order`. |
 | `rooted_at_lowest(scores)` | The same, around the node with the lowest score. |
-| `serve(hubs, lengths, weights, usual_hubs)` | Each node's route to its nearest hub, and the weight that each hub serves and each link carries. |
-| `plan_for_limit(limit, lengths, weights, open, sites)` | The fewest new hubs that make the longest journey at most `limit`, and among those plans, one whose longest journey is least. |
-| `plan_for_budget(budget, lengths, weights, open, sites)` | At most `budget` new hubs that make the longest journey least, and among those plans, one with the fewest. |
 
-Lengths and weights are Ints, and are all 1 if you leave them out. A negative one fails with `MeasureError`, and so does an answer or (except in a plan) a total weight that doesn't fit in an Int. Ties between nodes go to the lowest number, unless you give `serve` usual hubs. Passing a list of the wrong size, or a root, hub, usual hub or site that isn't a node, panics.
+Each link has a length and each node has a weight. They're Ints, and are all 1 if you leave them out. A negative one is usually a marker for "unknown", so the call fails with `MeasureError`. It also fails if an answer doesn't fit in an Int, or if the total weight doesn't, even when every answer would.
 
-**Rounding can settle a tie between floating-point scores,** since `rooted_at_lowest` compares them exactly. If you fold total distances as floats on a line of 4 with lengths 0.3, 0.2, 0.1, nodes 1 and 2 score 0.8 and 0.7999999999999999 and node 2 wins, so use whole units where ties matter.
+A ready-made fold takes 0.1 to 0.3 s on a million nodes.
 
-## Several hubs
+## Serving from several hubs
+`serve(hubs, lengths, weights, usual_hubs)` sends each node to its nearest hub. Lengths and weights are as above. [Ties](#ties) says what happens if several hubs are equally near, and what `usual_hubs` is for.
+
+```stet
+import local/reroot { Tree }
+
+fn main() {
+  tree = Tree(5, [(0, 1), (1, 2), (2, 3), (4, 2)])
+  lengths = [4, 1, 2, 7]
+  service = tree.serve([0, 2, 4], lengths)
+  Console.print("The nodes go to hubs {service.routes.map(route => route.hub)}.")
+}
+```
+
+```text
+The nodes go to hubs [0, 2, 2, 2, 4].
+```
+
 A node *counts* if its weight is above 0. Its *journey* is its distance to the nearest hub. The *longest journey* is among the nodes that count, and is 0 if none does. Order and repeats in a list of hubs or sites make no difference.
-
-`serve` sends each node to its nearest hub. A tie goes to its [usual hub](#usual-hubs), if you give one, or else to the lowest. So a hub can be served by another that's 0 away, and then it serves nobody.
 
 | Field of a `Service` | What it holds |
 |-|-|
@@ -74,10 +117,47 @@ A node *counts* if its weight is above 0. Its *journey* is its distance to the n
 | `total_journey` | The sum of each journey times its node's weight. |
 | `worst_served` | The first counting node with the longest journey, or none if no node counts. |
 
-A `Plan` has the `new_hubs`, in order of number, and the `longest_journey` to an open or new hub. The hubs in `open` stay, cost nothing and needn't be allowed sites. New ones go only at `sites`, which is every node if you leave it out, and no node if it's empty. If plans tie, the same input always gives the same one.
+Serving takes linear time, which is 0.1 to 0.2 s on a million nodes.
+
+## Planning new hubs
+A plan says where to build so that the longest journey is short. You give either a limit on that journey or a budget of hubs.
+
+| Call | What it gives |
+|-|-|
+| `plan_for_limit(limit, lengths, weights, open, sites)` | The fewest new hubs that make the longest journey at most `limit`, and among those plans, one whose longest journey is least. |
+| `plan_for_budget(budget, lengths, weights, open, sites)` | At most `budget` new hubs that make the longest journey least, and among those plans, one with the fewest. |
+
+```stet
+import local/reroot { Tree }
+
+fn main() {
+  tree = Tree(5, [(0, 1), (1, 2), (2, 3), (4, 2)])
+  lengths = [4, 1, 2, 7]
+
+  // With a hub open at node 0, where should more go so that nobody travels more than 3?
+  plan = tree.plan_for_limit(3, lengths, open: [0])
+  Console.print("Build at {plan.new_hubs}, for a longest journey of {plan.longest_journey}.")
+
+  // And if there's only money for one, at node 1 or node 3?
+  cheaper = tree.plan_for_budget(1, lengths, open: [0], sites: [1, 3])
+  Console.print("Build at {cheaper.new_hubs}, for a longest journey of {cheaper.longest_journey}.")
+}
+```
+
+```text
+Build at [2, 4], for a longest journey of 2.
+Build at [1], for a longest journey of 8.
+```
+
+A `Plan` has the `new_hubs`, in order of number, and the `longest_journey` to an open or new hub. The hubs in `open` stay, cost nothing and needn't be allowed sites. New ones go only at `sites`, which is every node if you leave it out, and no node if it's empty.
 
 **A plan ignores total travel,** and uses weights only to see who counts: for two nodes that are 10 apart and weigh 1 and 100,000, it builds at the first, where people travel 1,000,000 in all, though the second would make that 10. To compare two plans' totals, work out `tree.serve(open + new_hubs, lengths, weights).total_journey` for each.
 
+**A plan can succeed where serving from its hubs fails.** A plan ignores a node that doesn't count, but `serve` gives every node a journey, and fails with `too_large` if any of them doesn't fit in an Int.
+
+A plan makes up to 64 linear passes, however many hubs it needs, and takes up to 4 s on a million nodes.
+
+## When serving or planning fails
 A call fails for the first of these that applies:
 
 | Failure | When |
@@ -88,16 +168,35 @@ A call fails for the first of these that applies:
 | `HubError.out_of_reach(node)` | A counting node has no open hub or allowed site within the limit. It names the first. |
 | `MeasureError.too_large` | A number in the answer doesn't fit in an Int or, for `serve`, the total weight doesn't. No other distance causes a failure. |
 
-**A plan can succeed where serving from its hubs fails.** A plan ignores a node that doesn't count, but `serve` gives every node a journey, and fails with `too_large` if any of them doesn't fit in an Int.
+## Ties
+**A tie between nodes goes to the lowest number.** That settles the farthest node, the lowest score, the worst-served node and, unless you give usual hubs, the nearest hub. A hub is a node like any other, so it can be served by another that's 0 away, and then it serves nobody. If plans tie, the same input always gives the same one.
 
-Serving takes linear time, which is 0.1 to 0.2 s on a million nodes. A plan makes up to 64 linear passes, however many hubs it needs, and takes up to 4 s.
+**Rounding can settle a tie between floating-point scores,** since `rooted_at_lowest` compares them exactly. If you fold total distances as floats on a line of 4 with lengths 0.3, 0.2, 0.1, nodes 1 and 2 score 0.8 and 0.7999999999999999 and node 2 wins, so use whole units where ties matter.
 
-### Usual hubs
-`usual_hubs` has an entry for each node: the hub that it has always used, or none. Any node may have one, even if it doesn't count or is a hub itself. A node's *first choice* is its usual hub if that's one of its nearest hubs, and otherwise the lowest of those. So a usual hub that's farther away, or isn't in `hubs`, is ignored. The list changes no journey, and causes no failure.
+The rest of this section only matters if you give `serve` usual hubs.
 
-**Opening a hub can move a tied node between two other hubs.** Take links (0, 1), (0, 2), (1, 3), (1, 4) with lengths 0, 5, 5, 5, where only node 0 has a usual hub, which is 4. With hubs 2 and 4, node 0 goes to hub 4. Open hub 3, and node 1 picks that in place of hub 4, so node 0 goes to hub 2. It can happen with no length of 0, too.
+### Keeping a usual hub
+A node that's equally near to two hubs can keep the one that it has always used.
 
-To avoid that, pass every node's present hub as its usual one: `usual_hubs: service.routes.map(route => some(route.hub))`. Then only those whose journey gets shorter move.
+```stet
+import local/reroot { Tree }
+
+fn main() {
+  // Every link is 1 long, so node 1 is as near to hub 0 as to hub 2.
+  tree = Tree(5, [(0, 1), (1, 2), (2, 3), (4, 2)])
+  plain = tree.serve([0, 2])
+  kept = tree.serve([0, 2], usual_hubs: [none, 2, 2, 2, 2])
+  Console.print("Without usual hubs: {plain.routes.map(route => route.hub)}")
+  Console.print("With them: {kept.routes.map(route => route.hub)}")
+}
+```
+
+```text
+Without usual hubs: [0, 0, 2, 2, 2]
+With them: [0, 2, 2, 2, 2]
+```
+
+`usual_hubs` has an entry for each node: its usual hub, or none. Any node may have one, even if it doesn't count or is a hub itself. A node's *first choice* is its usual hub if that's one of its nearest hubs, and otherwise the lowest of those. So a usual hub that's farther away, or isn't in `hubs`, is ignored. The list changes no journey, and causes no failure.
 
 **Each hub's area stays one connected piece, even if that costs a node its first choice.** A node gets its first choice if that's also the first choice of every node on the way. Otherwise it chooses in the same way among the nearest hubs that it can join: itself, and the hubs of those neighbors whose routes don't come through it. So a village whose only road is through a tied junction goes where the junction does, whatever it weighs, and even if the junction has no usual hub. You should give junctions usual hubs too.
 
@@ -119,40 +218,38 @@ Of two hubs, the *better* for a node is the nearer, or in a tie its usual hub, o
 
 All four could have gone to hub 3, but node 1 doesn't pass it up. They do if you make it node 1's usual hub too.
 
-## Writing a fold
-A fold has two types, written `fold<Answer, Branch>`, which are often the same.
-- `cross(answer, crossing)` carries a part's answer over link `crossing.link`, from node `crossing.from` to node `crossing.to`, and returns a branch. The two directions can differ.
-- `combine(a, b)` merges branches of one node. It needs no inverse and no neutral value, so `max` will do. **It has to ignore order and grouping.** A sum of floats only nearly does, so its last bits may differ from a separate fold's.
-- `finish(node, branches)` returns the answer at a node. `branches` is none if there aren't any.
+### Opening another hub
+**Opening a hub can move a tied node between two other hubs.** Take links (0, 1), (0, 2), (1, 3), (1, 4) with lengths 0, 5, 5, 5, where only node 0 has a usual hub, which is 4. With hubs 2 and 4, node 0 goes to hub 4. Open hub 3, and node 1 picks that in place of hub 4, so node 0 goes to hub 2. It can happen with no length of 0, too.
 
-For a link `(a, b)`, `sides[link].0` is the fold of a's part with a as its root, once the link is cut, and `.1` is the same for b. If one of your functions fails, the fold stops and passes the failure on.
-
-With m links, there are 2m calls of `cross`, 3m + 1 of `finish` and at most 3m of `combine`, whatever the tree's shape. Nothing is recursive, so depth is no problem. A ready-made fold takes 0.1 to 0.3 s on a million nodes.
-
-**Keep branches small.** The fold keeps a partial combination at each link, so a branch that grows as it's combined takes quadratic time and memory. A list with an Int for each neighbor takes about 800 MB at a node that has 10,000.
+To avoid that, pass every node's present hub as its usual one: `usual_hubs: service.routes.map(route => some(route.hub))`. Then only those whose journey gets shorter move.
 
 ## What's proved
+`stet prove` checks the claims behind this section. The terms that the claims use are defined in terms/, which has a file for each subject.
+
 **Making a tree.** It's accepted exactly when it has at least one node, links only between its nodes, no loop and no disconnected part. It keeps the nodes and links that you gave, and a refusal names the first fault.
 
-**The ready-made folds.** Each gives exactly the numbers in the table above. The claims state those as sums and comparisons over the paths between nodes, with no fold in them. A call succeeds exactly when no amount is negative, and the answers and the total weight fit in an Int. A negative amount is refused by naming the first one.
+**The ready-made folds.** Each gives exactly the numbers in [their table](#choosing-one-hub). The claims state those as sums and comparisons over the paths between nodes, with no fold in them. A call succeeds exactly when no amount is negative, and the answers and the total weight fit in an Int. A negative amount is refused by naming the first one.
 
 **A rebuilt tree.** It has the root that you asked for. Every other node hangs from its parent by one of the tree's links, one level deeper, and no link is left out. `children` has just the nodes that hang from a node, in order, and `order` has every node once, depth first. For Int and float scores, `rooted_at_lowest` rebuilds the tree around the first node with the lowest. A NaN never wins over a number, and node 0 wins if every score is a NaN.
 
-**Serving.** Each node goes to one of its nearest hubs, with the right journey and first link. Every node along its route has that same hub. The other fields of a `Service` are exactly as in their table.
+**Serving.** The claims on `Tree.serve`, in serve.stet, are labeled with these names, and with *Failures* and *No panics* from below:
+- *Nearest hub.* Each node goes to one of its nearest hubs, with the right journey and first link.
+- *Connected areas.* Every node along its route has that same hub.
+- *Lowest hub.* If the list of usual hubs is left out, or every entry is none, each node goes to the lowest of its nearest hubs.
+- *First choice.* A node gets its [first choice](#keeping-a-usual-hub) if that's also the first choice of every node on the way.
+- *Best hub left.* Otherwise it may lose its usual hub, even in a tie. It gets the best hub that it can join, given where its neighbors went.
+- *Tie rule.* Every node goes to the hub that [the tie rule](#the-tie-rule) gives it, and that rule allows no other.
+- *Totals.* The other fields of a `Service` are exactly as in their table.
 
-**Usual hubs.** If the list is left out, or every entry is none, each node goes to the lowest of its nearest hubs. With any list:
-- Every journey, their sum and the worst-served node are the same as without it, and so is any failure.
-- A node gets its [first choice](#usual-hubs) if that's also the first choice of every node on the way.
-- Otherwise it may lose its usual hub, even in a tie. It gets the best hub that it can join, given where its neighbors went.
-- Every node goes to the hub that [the tie rule](#the-tie-rule) gives it, and that rule allows no other.
+**Usual hubs.** With any list of them, every journey, their sum and the worst-served node are the same as without it, and so is any failure.
 
 **Opening hubs.** If you add hubs, keep the same lengths and weights, and pass every node's present hub as its usual one, a node moves exactly when its journey gets shorter.
 
 **A plan.** Its new hubs are allowed sites, in order and with no repeats. It keeps to your limit or budget, and states its true longest journey. No other list of allowed sites beats it, on the first aim or, in a tie, on the second.
 
-**When serving or planning fails.** Each call fails exactly when one of the reasons in the table applies, and with the first that does.
+**Failures.** Serving and planning fail exactly when one of the reasons in [their table](#when-serving-or-planning-fails) applies, and with the first that does.
 
-None of those calls panics, given lists of the right size and roots, hubs, usual hubs and sites that are nodes.
+**No panics.** Making or rebuilding a tree, the ready-made folds, serving and planning never panic, given lists of the right size and roots, hubs, usual hubs and sites that are nodes.
 
 **A fold of your own,** when it returns:
 - If `combine` ignores order and grouping, each node's answer and both sides of each link equal a separate recursive fold (`separate_fold`, in terms/fold.stet). If your functions can fail or panic, the separate fold uses *models* of them. A model always returns, and gives the same result whenever your function returns, as `+%` does for `+`. Then it's the model of `combine` that has to ignore order and grouping.

@@ -1,5 +1,5 @@
 #!/bin/sh
-# Another project adds the package, runs the README's example, and cites each lemma that the README
+# Another project adds the package, runs the README's examples, and cites each lemma that the README
 # offers. The package's proofs are made again there, with less assumed than they have here.
 set -eu
 
@@ -11,17 +11,22 @@ stet new app tool empty
 cd app
 stet add "$package" local/reroot
 
-sed -n '/^```stet$/,/^```$/p' "$package/README.md" | grep -v '^```' > src/main.stet
-stet run src/main.stet > printed
-diff - printed <<'END'
-[28, 16, 15, 21, 36], so the hub is 2
-[3, 2, 2, 3, 3]
-(0, 2)
-[2, 4], with 2
-[1], with 8
-[0, 2, 2, 2, 4]
-[0, 2, 2, 2, 2]
-END
+# Prints the README's nth block of code in a language.
+block() {
+  awk -v fence="\`\`\`$1" -v n="$2" '
+    $0 == "```" { is_inside = 0 }
+    is_inside { print }
+    $0 == fence { is_inside = (++seen == n) }
+  ' "$package/README.md"
+}
+
+# Each example has to print just the text that's shown after it.
+examples=$(grep -c '^```stet$' "$package/README.md")
+for n in $(seq "$examples"); do
+  block stet "$n" > src/main.stet
+  stet run src/main.stet > printed
+  block text "$n" | diff - printed
+done
 
 cat > src/main.stet <<'END'
 import local/reroot { Crossing, Folded, Marks, Tree, are_separate_folds, equals_separate_folds }
