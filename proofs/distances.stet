@@ -76,10 +76,6 @@ proof fn moves_load(tree: Tree, lengths: [Int]?, weights: [Int]?, crossing: Cros
         == travel_of(tree, lengths, weights, crossing.from, last)
           + amount_at(weights, last) * amount_at(lengths, crossing.link)
     }
-
-    prove weight_of(weights, nodes, size)
-      == weight_of(weights, nodes, last)
-        + if nodes.has(last) { amount_at(weights, last) } else { 0 }
   }
 }
 
@@ -137,11 +133,6 @@ proof fn loads_stay_right(tree: Tree, lengths: [Int]?, weights: [Int]?) {
   }
 }
 
-proof fn is_never_negative(tree: Tree, lengths: [Int]?, a: Int, b: Int) {
-  require has_no_negative(lengths)
-  claim distance_between(tree.links, lengths, a, b) >= 0
-}
-
 // A part's load is no more than the whole tree's.
 proof fn load_fits(tree: Tree, lengths: [Int]?, weights: [Int]?, node: Int, nodes: Marks) {
   require has_no_negative(lengths), has_no_negative(weights), totals_fit(tree, lengths, weights)
@@ -150,10 +141,9 @@ proof fn load_fits(tree: Tree, lengths: [Int]?, weights: [Int]?, node: Int, node
   claim 0 <= distance_to(tree, lengths, weights, node, nodes, tree.node_count) <= Int.max_value()
 
   spec size = tree.node_count
-  prove every other in 0..size { travel_of(tree, lengths, weights, node, other) >= 0 } by {
-    is_never_negative(tree, lengths, node, other)
-  }
+  prove every other in 0..size { travel_of(tree, lengths, weights, node, other) >= 0 }
 
+  // No term is negative, so each sum is at most the whole tree's, which fits.
   sums_no_more(nodes, size, other => amount_at(weights, other), other => amount_at(weights, other))
   sums_no_more(
     nodes,
@@ -163,7 +153,6 @@ proof fn load_fits(tree: Tree, lengths: [Int]?, weights: [Int]?, node: Int, node
   )
   prove range_list(0, size).sum(other => travel_of(tree, lengths, weights, node, other))
     == total_distance(tree, lengths, weights, node)
-  prove fits(total_distance(tree, lengths, weights, node))
 }
 
 proof fn loads_never_stop(tree: Tree, lengths: [Int]?, weights: [Int]?) {
